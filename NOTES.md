@@ -1,0 +1,16 @@
+# Notes
+
+## Open questions
+- **Which distance?** SPEC.md names the slips but not the measure. Plain edit distance can't keep its promise for a code at the start of a longer sequence, since the remainder can supply the symbols that a slip lost. So the distance between two codes is the fewest slips that turn either one into a start of the other (Sequence-Levenshtein). It's stricter, so fewer codes fit.
+- **What if one code is nearest, but beyond the radius?** Accepting it would be a guess, so it's a result of its own, which names that code.
+- **What if the code is certain, but its end isn't?** A last symbol that was lost looks just like one that was replaced. The reader gives the end that's nearest the code's length (the earlier of two), and lists the others that take as few repairs.
+- **What is a forbidden run?** Any piece of text that mustn't appear in a new code. A limit on repeats is a list of such pieces.
+
+## Rules that must always hold
+1. A code that I've issued is never changed, dropped or moved.
+2. Every new code has my length, uses only my alphabet, has no forbidden run, and is at least my distance from every other code.
+3. A code with no more slips than the reported radius reads back as that code, whatever follows it.
+4. The reader never guesses. If several codes are equally close, I'm told all of them.
+5. The repairs really turn what was read, up to the remainder, into the code, and no fewer would do.
+6. If I get fewer codes than I asked for, I'm told so.
+7. An audit shows every closest pair, with its true distance.
