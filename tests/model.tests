@@ -1,0 +1,92 @@
+// A slow, plain version of the package, which calls none of its code.
+
+// With so few symbols, generated words are often close. One of them takes two bytes.
+pub table Symbol | char: Char {
+  a              | 'a'
+  b              | 'b'
+  e              | 'é'
+}
+
+pub type Word = List<Symbol> where it.size <= 9
+pub type Code = List<Symbol> where 1 <= it.size <= 7
+pub type Codes = List<Code> where it.size <= 10
+
+pub fn spelled(word: [Symbol]) -> Text { Text.from_chars(word.map(symbol => symbol.char)) }
+
+// Returns every word of this length, in alphabetical order.
+pub fn all_words(alphabet: Str, length: Size) -> List<Text> {
+  var words: List<Text> = [""]
+  for _ in 0..length {
+    words = words.flat_map(word => alphabet.char_list().map(symbol => "{word}{symbol}"))
+  }
+
+  words
+}
+
+// Returns every start of a text, from the empty one to the whole.
+pub fn starts(text: Str) -> List<Text> {
+  symbols = text.char_list()
+  List.filled_by(symbols.size + 1, size => Text.from_chars(symbols[..size]))
+}
+
+// Returns all that a code can turn into with at most this many slips, by making them.
+pub fn damaged(code: Str, alphabet: Str, slips: Size) -> Set<Text> {
+  var texts = Set<Text>()
+  texts.add(code)
+  for _ in 0..slips {
+    for text in texts.keys() { texts.extend(after_one_slip(text, alphabet)) }
+  }
+
+  texts
+}
+
+pub fn after_one_slip(text: Str, alphabet: Str) -> List<Text> {
+  var texts = List<Text>()
+  for before in starts(text) {
+    rest = text[before.size..]
+    for symbol in alphabet.chars { texts.push("{before}{symbol}{rest}") }
+    first = rest.char_list().first() else continue
+    after = rest[first.utf8_size()..]
+    texts.push("{before}{after}")
+    for symbol in alphabet.chars { texts.push("{before}{symbol}{after}") }
+  }
+
+  texts
+}
+
+// The textbook algorithm, worked from the ends of the texts.
+pub fn edit_distance(from: Str, to: Str) -> Int {
+  (a, b) = (from.char_list(), to.char_list())
+  var rest = List.filled(a.size + 1, List.filled(b.size + 1, 0))
+  for i in reverse 0..=a.size {
+    for j in reverse 0..=b.size {
+      rest[i][j] = if i == a.size or j == b.size {
+        a.size - i + b.size - j
+      } else if a[i] == b[j] {
+        rest[i + 1][j + 1]
+      } else {
+        1 + min(rest[i + 1][j + 1], min(rest[i + 1][j], rest[i][j + 1]))
+      }
+    }
+  }
+
+  rest[0][0]
+}
+
+pub fn slips_to_a_start(code: Str, sequence: Str) -> Int {
+  starts(sequence).map(start => edit_distance(code, start)).min() else panic("no starts")
+}
+
+pub fn distance(a: Str, b: Str) -> Int { min(slips_to_a_start(a, b), slips_to_a_start(b, a)) }
+
+test "the edit distance is the number of slips that it takes" {
+  slips = each(0..=2)
+  for code in all_words("ab", 3) {
+    reached = damaged(code, "ab", slips)
+    for length in 0..=6 {
+      for text in all_words("ab", length) {
+        expect reached.has(text) == (edit_distance(code, text) <= slips)
+      }
+    }
+  }
+}
