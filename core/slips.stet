@@ -52,6 +52,13 @@ pub fn Table.score(self, measure: Measure) -> Size {
   }
 }
 
+// Given a word that starts with the table's, adds the rest of it and returns its score. It stops
+// early if the score passes the limit.
+pub fn Table.follow(edit self, word: [Char], measure: Measure, limit: Int) -> Size {
+  while @depth < word.size and @score(measure) <= limit { @push(word[@depth]) }
+  @score(measure)
+}
+
 fn fill_row(above: Row, symbol: Char, query: [Char], edit row: Row) {
   require above.cells.size == query.size + 1, row.cells.size == query.size + 1
 
