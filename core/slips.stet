@@ -52,6 +52,13 @@ pub fn Table.score(self, measure: Measure) -> Size {
   }
 }
 
+// Returns the slips between the word's first `size` symbols and the query's first `end`.
+pub fn Table.cell(self, size: Size, end: Size) -> Size {
+  require size <= @depth
+
+  @rows[size].cells[end]
+}
+
 // Given a word that starts with the table's, adds the rest of it and returns its score. It stops
 // early if the score passes the limit.
 pub fn Table.follow(edit self, word: [Char], measure: Measure, limit: Int) -> Size {

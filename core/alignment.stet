@@ -1,0 +1,67 @@
+// Lines a code up with the start of a sequence, to find where it ends and what happened to it.
+
+import ./slips { Table }
+
+// One step from what was read to the code. `at` is a byte offset in the sequence as it was read.
+pub type Repair =
+  | replace(at: Size, found: Char, expected: Char)
+  | remove(at: Size, found: Char)
+  | insert(at: Size, expected: Char)
+
+Repair is Shown {
+  fn text(self) -> Text {
+    match self {
+      :replace(at, found, expected) => "replace {found} with {expected} at {at}"
+      :remove(at, found) => "remove {found} at {at}"
+      :insert(at, expected) => "insert {expected} at {at}"
+    }
+  }
+}
+
+// The repairs lead to `end`, and as few would lead to each of `other_ends`. Those are byte offsets.
+pub data Alignment { repairs: List<Repair>, end: Size, other_ends: List<Size> }
+
+// Of the ends that take the fewest repairs, this picks the nearest to the code's length, and the
+// earlier of two. So a wrong last symbol is taken to be replaced, and not lost.
+pub fn align(code: [Char], sequence: [Char]) -> Alignment {
+  table = Table.of(code, sequence)
+  fewest = table.score(:reading)
+  var ends = List<Size>()
+  for end in 0..=sequence.size {
+    if table.cell(code.size, end) == fewest { ends.push(end) }
+  }
+
+  best = ends.min_by(end => (end - code.size).abs()) else panic("the score is one of the cells")
+  Alignment {
+    repairs: trace_repairs(table, code, sequence[..best]),
+    end: byte_size(sequence[..best]),
+    other_ends: ends.filter(end => end != best).map(end => byte_size(sequence[..end])),
+  }
+}
+
+// Walks back through the table, from the whole of the code and of `seen` to none of either.
+fn trace_repairs(table: Table, code: [Char], seen: [Char]) -> List<Repair> {
+  var repairs = List<Repair>(), i = code.size, j = seen.size, at = byte_size(seen)
+  while i > 0 or j > 0 {
+    slips = table.cell(i, j)
+    if i > 0 and j > 0 and slips == table.cell(i - 1, j - 1) + Int(code[i - 1] != seen[j - 1]) {
+      (i, j) = (i - 1, j - 1)
+      at -= seen[j].utf8_size()
+      if code[i] != seen[j] {
+        repairs.push(:replace(at, found: seen[j], expected: code[i]))
+      }
+    } else if i > 0 and slips == table.cell(i - 1, j) + 1 {
+      i -= 1
+      repairs.push(:insert(at, expected: code[i]))
+    } else {
+      j -= 1
+      at -= seen[j].utf8_size()
+      repairs.push(:remove(at, found: seen[j]))
+    }
+  }
+
+  repairs.reverse()
+  repairs
+}
+
+fn byte_size(symbols: [Char]) -> Size { symbols.sum(symbol => symbol.utf8_size()) }

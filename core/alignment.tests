@@ -1,0 +1,55 @@
+import ../tests/model { Code, Word, spelled }
+
+fn described(code: Str, sequence: Str) -> Text {
+  found = align(code.char_list(), sequence.char_list())
+  repairs = found.repairs.map(repair => "{repair}").join(", ")
+  "{repairs}|{sequence[found.end..]}|{found.other_ends}"
+}
+
+test described {
+  "ACGT", "ACGTxy"  => "|xy|[]"
+  "ACGT", "AAGTxy"  => "replace A with C at 1|xy|[]"
+  "ACGT", "AGTxy"   => "insert C at 1|xy|[]"
+  "ACGT", "xACGTxy" => "remove x at 0|xy|[]"
+  "ACGT", "ACGxy"   => "replace x with T at 3|y|[3]"
+  "ACGT", "ACGxTy"  => "replace x with T at 3|Ty|[3, 5]"
+  "ACGT", "AC"      => "insert G at 2, insert T at 2||[]"
+  "äöüß", "äüßé"    => "insert ö at 2|é|[]"
+}
+
+// Makes the repairs from last to first, so that their offsets stay right.
+fn repaired(seen: Str, repairs: [Repair]) -> Text {
+  var text: Text = seen
+  for repair in reverse repairs {
+    (at, before, after) = match repair {
+      :replace(at, found, expected) => (at, "{found}", "{expected}")
+      :remove(at, found) => (at, "{found}", "")
+      :insert(at, expected) => (at, "", "{expected}")
+    }
+
+    expect seen[at..].starts_with(before)
+    text.replace_range(at, at + before.size, after)
+  }
+
+  text
+}
+
+fn expect_best_alignment(code: Str, sequence: Str) {
+  found = align(code.char_list(), sequence.char_list())
+  fewest = model.slips_to_a_start(code, sequence)
+  expect found.repairs.size == fewest
+  expect repaired(sequence[..found.end], found.repairs) == code
+
+  best_starts = model.starts(sequence).filter(start => model.edit_distance(code, start) == fewest)
+  expect (found.other_ends + [found.end]).sorted() == best_starts.map(start => start.size)
+}
+
+test "the repairs restore the code, and no fewer would" (code: Code, sequence: Word) {
+  expect_best_alignment(spelled(code), spelled(sequence))
+}
+
+test "every short code is restored from every short sequence" {
+  for code in model.all_words("a😀", each(1..=4)) {
+    for sequence in model.all_words("a😀", 5) { expect_best_alignment(code, sequence) }
+  }
+}
