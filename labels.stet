@@ -3,9 +3,10 @@
 
 pub module
 
-part audit
+part audit, reading
 
-import ./core/index { Index }
+import ./core/alignment
+import ./core/index { Hit, Index }
 import ./core/slips { Table }
 
 // Codes in the order that they were issued. A code's id is its position, and never changes.
@@ -14,6 +15,8 @@ pub type CodeSet {
   index: Index,
   // The distance of the closest pair. With one code it's that code's length, and with none it's 0.
   spacing: Size,
+  // The number of symbols in the longest code.
+  longest: Size,
 }
 
 // An empty code would match every sequence.
@@ -26,7 +29,7 @@ EmptyCode is Shown {
 // Makes a set of the codes that are already issued, exactly as they are. They may have any lengths
 // and symbols, and be as close as they happen to be, which the radius and an audit will show.
 pub fn CodeSet.new(issued: [Text] = []) -> CodeSet fails EmptyCode {
-  var set = CodeSet { codes: [], index: Index.new(), spacing: 0 }
+  var set = CodeSet { codes: [], index: Index.new(), spacing: 0, longest: 0 }
   for id, code in issued {
     if code.is_empty() { fail EmptyCode { id } }
     set.push(code, clearance: 0)
@@ -52,6 +55,7 @@ fn CodeSet.push(edit self, code: Str, clearance: Size) {
   }
 
   @spacing = spacing
+  @longest = max(@longest, word.size)
   @codes.push(code)
   @index.add(word)
 }
