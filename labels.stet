@@ -3,10 +3,11 @@
 
 pub module
 
-part audit, reading
+part audit, extension, reading
 
 import ./core/alignment
 import ./core/index { Hit, Index }
+import ./core/rules as code_rules
 import ./core/slips { Table }
 
 // Codes in the order that they were issued. A code's id is its position, and never changes.

@@ -79,6 +79,15 @@ pub fn slips_to_a_start(code: Str, sequence: Str) -> Int {
 
 pub fn distance(a: Str, b: Str) -> Int { min(slips_to_a_start(a, b), slips_to_a_start(b, a)) }
 
+pub data Constraints { alphabet: Text, length: Size, distance: Size, forbidden: List<Text> }
+
+pub fn Constraints.allow(self, candidate: Str, codes: [Text]) -> Bool {
+  candidate.char_count() == @length
+    and candidate.char_list().all(symbol => @alphabet.contains("{symbol}"))
+    and not @forbidden.any(run => candidate.contains(run))
+    and codes.all(code => distance(code, candidate) >= @distance)
+}
+
 test "the edit distance is the number of slips that it takes" {
   slips = each(0..=2)
   for code in all_words("ab", 3) {

@@ -1,0 +1,76 @@
+// What a new code has to be like.
+
+pub type Rules {
+  pub readonly alphabet: List<Char>,
+  pub readonly length: Size,
+  pub readonly distance: Size,
+  pub readonly forbidden: List<Text>,
+} where not alphabet.is_empty() and 1 <= distance <= length
+
+pub type InvalidRules =
+  | empty_alphabet
+  | repeated_symbol(Char)
+  | length_out_of_range(Int)
+  | distance_out_of_range(Int)
+  | empty_run
+
+InvalidRules is Shown {
+  fn text(self) -> Text {
+    match self {
+      :empty_alphabet => "the alphabet is empty"
+      :repeated_symbol(symbol) => "the alphabet has {symbol} twice"
+      :length_out_of_range(length) => "a code can't have a length of {length}"
+      :distance_out_of_range(distance) => "the distance is {distance}, and not from 1 to the length"
+      :empty_run => "a forbidden run is empty, which would forbid every code"
+    }
+  }
+}
+
+// Why a candidate can't be a new code.
+pub type Refusal =
+  | wrong_length(Size)
+  | unknown_symbol(Char)
+  | forbidden_run(Text)
+  // One of the codes that it's too close to, which may not be the closest.
+  | too_close(id: Size, distance: Size)
+
+Refusal is Shown {
+  fn text(self) -> Text {
+    match self {
+      :wrong_length(length) => "it has {length.with_noun("symbol", "symbols")}"
+      :unknown_symbol(symbol) => "{symbol} isn't in the alphabet"
+      :forbidden_run(run) => "it has the forbidden run {run}"
+      :too_close(id, distance) => "its distance from code {id} is only {distance}"
+    }
+  }
+}
+
+// Each character of the alphabet is a symbol. To correct n slips, ask for a distance of 2n + 1.
+pub fn Rules.new(alphabet: Str, length: Int, distance: Int, forbidden: [Text] = []) -> Rules
+    fails InvalidRules {
+  symbols = alphabet.char_list()
+  if symbols.is_empty() { fail :empty_alphabet }
+  var seen = Set<Char>()
+  for symbol in symbols {
+    if seen.has(symbol) { fail :repeated_symbol(symbol) }
+    seen.add(symbol)
+  }
+
+  if length < 1 or Size.of(length) is none { fail :length_out_of_range(length) }
+  if not (1 <= distance <= length) { fail :distance_out_of_range(distance) }
+  if forbidden.any(run => run.is_empty()) { fail :empty_run }
+  Rules { alphabet: symbols, length, distance, forbidden }
+}
+
+// Checks all that doesn't depend on the other codes.
+pub fn check_spelling(rules: Rules, code: Str) fails Refusal {
+  word = code.char_list()
+  if word.size != rules.length { fail :wrong_length(word.size) }
+  for symbol in word {
+    if not rules.alphabet.has(symbol) { fail :unknown_symbol(symbol) }
+  }
+
+  for run in rules.forbidden {
+    if code.contains(run) { fail :forbidden_run(run) }
+  }
+}

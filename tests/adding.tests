@@ -1,0 +1,60 @@
+import labels { CodeSet, InvalidRules, Refusal, Rules }
+import ./model { Codes, Constraints, spelled }
+
+fn complaint(alphabet: Str, length: Int, distance: Int, forbidden: List<Text>) -> Text {
+  _ = Rules.new(alphabet, length, distance, forbidden) catch e { return "{e}" }
+  "fine"
+}
+
+test complaint {
+  "AC", 4, 4, ["xyz"]   => "fine"
+  "A", 1, 1, []         => "fine"
+  "", 4, 3, []          => "the alphabet is empty"
+  "ACA", 4, 3, []       => "the alphabet has A twice"
+  "AC", 0, 1, []        => "a code can't have a length of 0"
+  "AC", 1 << 60, 1, []  => "a code can't have a length of 1152921504606846976"
+  "AC", 4, 0, []        => "the distance is 0, and not from 1 to the length"
+  "AC", 4, 5, []        => "the distance is 5, and not from 1 to the length"
+  "AC", 4, 3, ["A", ""] => "a forbidden run is empty, which would forbid every code"
+}
+
+expect labels.repeats("Aé", 3) == ["AAA", "ééé"]
+
+fn answer(candidate: Str) -> Text {
+  var set = CodeSet.new(["TTTTTT", "ACACA"])
+  set.add(Rules.new("ACGT", length: 5, distance: 3, forbidden: ["GGG"]), candidate) catch e {
+    return "{e}"
+  }
+
+  "added"
+}
+
+test answer {
+  "GGCGG" => "added"
+  "GGCG"  => "it has 4 symbols"
+  "GGcGG" => "c isn't in the alphabet"
+  "GCGGG" => "it has the forbidden run GGG"
+  "ACACA" => "its distance from code 1 is only 0"
+  "CACAG" => "its distance from code 1 is only 1"
+  "TTTGG" => "its distance from code 0 is only 2"
+}
+
+type Small = Int where 1 <= it <= 3
+
+test "a candidate is added exactly when the model allows it" (issued: Codes, distance: Small) {
+  wanted = Constraints { alphabet: "aé", length: 4, distance, forbidden: ["éaé"] }
+  rules = Rules.new(wanted.alphabet, wanted.length, wanted.distance, wanted.forbidden)
+  var codes = issued.first_items(2).map(spelled), set = CodeSet.new(codes)
+  for candidate in issued.map(spelled) + model.all_words("aéb", 4) {
+    if wanted.allow(candidate, codes) {
+      set.add(rules, candidate)
+      codes.push(candidate)
+    } else {
+      expect set.add(rules, candidate) fails Refusal
+    }
+
+    expect set.codes == codes
+  }
+
+  expect set.radius() == CodeSet.new(codes).radius()
+}
