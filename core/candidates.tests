@@ -1,0 +1,28 @@
+import ../tests/model { Codes, spelled }
+
+fn swept(rules: Rules) -> List<Text> {
+  var sweep = Sweep.new(), candidates = List<Text>()
+  while sweep.next(rules) is some(candidate) { candidates.push(candidate) }
+  candidates
+}
+
+expect swept(Rules.new("ba", 3, 1, ["bb"])) == ["bb", "bab", "baa", "abb", "aba", "aab", "aaa"]
+
+test "a sweep misses no word that's allowed" (runs: Codes) {
+  forbidden = runs.map(spelled)
+  proposed = Set.of(swept(Rules.new("abé", 4, 1, forbidden)))
+  for word in model.all_words("abé", 4) {
+    expect proposed.has(word) or forbidden.any(run => word.contains(run))
+  }
+}
+
+test "a draw steers round forbidden runs" (seed: Int) {
+  var rng = random.new(seed)
+  candidate = draw(Rules.new("aé", 60, 1, ["aa", "éé"]), edit rng)
+  expect candidate == "aé".repeat(30) or candidate == "éa".repeat(30)
+}
+
+test "a draw stops at a dead end" (seed: Int) {
+  var rng = random.new(seed)
+  expect draw(Rules.new("ab", 5, 1, ["a", "bbb"]), edit rng) == "bb"
+}
