@@ -20,3 +20,70 @@ pub fn CodeSet.add(edit self, rules: Rules, candidate: Str) fails Refusal {
 
   @push(candidate, clearance: rules.distance)
 }
+
+pub data Search {
+  // The same set, rules and search always give the same codes, so they're no secret.
+  seed: Int = 0,
+  // The search gives up once more candidates than this have been refused.
+  max_refusals: Size = 2_000_000,
+}
+
+pub type Extension =
+  | complete(added: List<Text>)
+  // The codes that were found are in the set all the same.
+  | shortfall(added: List<Text>, missing: Size, cause: Cause)
+
+pub type Cause =
+  // Every word was tried, so no other code fits beside the ones that the set now has.
+  | no_room
+  // The search reached `max_refusals`, and more codes may fit.
+  | gave_up
+
+// Adds `count` new codes after those that the set has, or as many as it can find.
+pub fn CodeSet.extend(
+  edit self,
+  rules: Rules,
+  count: Size,
+  search: Search = Search {},
+) -> Extension {
+  start = @codes.size
+  cause = @fill(rules, count, search)
+  added = copy @codes[start..]
+  match cause {
+    none => :complete(added)
+    some(why) => :shortfall(added, missing: count - added.size, cause: why)
+  }
+}
+
+// Random candidates are quickest while there's room, and don't all start alike. Once they've had
+// their share of refusals, a sweep finds the last gaps, or shows that there are none.
+fn CodeSet.fill(edit self, rules: Rules, count: Size, search: Search) -> Cause? {
+  // With one stream for a seed, a second call would begin by proposing the first one's codes.
+  var rng = random.stream(search.seed, @codes.size), sweep = candidates.Sweep.new()
+  share = random_share(rules, search.max_refusals)
+  var missing = count, refusals = 0
+  while missing > 0 {
+    if refusals > search.max_refusals { return :gave_up }
+    candidate = if refusals <= share {
+      candidates.draw(rules, edit rng)
+    } else {
+      sweep.next(rules) else return :no_room
+    }
+
+    @add(rules, candidate) catch _ {
+      refusals += 1
+      continue
+    }
+
+    missing -= 1
+  }
+
+  none
+}
+
+// Returns how many refusals to spend on random candidates. If there are few enough words, that
+// leaves the sweep enough to finish.
+fn random_share(rules: Rules, max_refusals: Size) -> Int {
+  words = rules.alphabet.size.checked_pow(rules.length) else return max_refusals / 2
+  min(words / 4, max_refusals / 2)
+}

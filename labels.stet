@@ -5,7 +5,9 @@ pub module
 
 part audit, extension, reading
 
+import random
 import ./core/alignment
+import ./core/candidates
 import ./core/index { Hit, Index }
 import ./core/rules as code_rules
 import ./core/slips { Table }
