@@ -24,7 +24,7 @@ pub fn CodeSet.add(edit self, rules: Rules, candidate: Str) fails Refusal {
 pub data Search {
   // The same set, rules and search always give the same codes, so they're no secret.
   seed: Int = 0,
-  // The search gives up once more candidates than this have been refused.
+  // Each of the search's two attempts gives up once it has had more candidates refused than this.
   max_refusals: Size = 2_000_000,
 }
 
@@ -40,31 +40,40 @@ pub type Cause =
   | gave_up
 
 // Adds `count` new codes after those that the set has, or as many as it can find.
+//
+// Random codes are quick to find, and don't all start alike. If those fall short, it tries again in
+// the alphabet's order, which packs about a third more into a small space, and keeps the larger
+// set.
 pub fn CodeSet.extend(
   edit self,
   rules: Rules,
   count: Size,
   search: Search = Search {},
 ) -> Extension {
-  start = @codes.size
-  cause = @fill(rules, count, search)
-  added = copy @codes[start..]
+  before = copy self
+  var cause = @fill(rules, count, search, random_tries: random_share(rules, search.max_refusals))
+  if cause is not none {
+    var packed = copy before
+    packed_cause = packed.fill(rules, count, search, random_tries: 0)
+    if packed.codes.size > @codes.size { (self, cause) = (packed, packed_cause) }
+  }
+
+  added = copy @codes[before.codes.size..]
   match cause {
     none => :complete(added)
     some(why) => :shortfall(added, missing: count - added.size, cause: why)
   }
 }
 
-// Random candidates are quickest while there's room, and don't all start alike. Once they've had
-// their share of refusals, a sweep finds the last gaps, or shows that there are none.
-fn CodeSet.fill(edit self, rules: Rules, count: Size, search: Search) -> Cause? {
+// Draws random candidates until `random_tries` of them have been refused. A sweep then finds the
+// gaps that are left, or shows that there are none.
+fn CodeSet.fill(edit self, rules: Rules, count: Size, search: Search, random_tries: Int) -> Cause? {
   // With one stream for a seed, a second call would begin by proposing the first one's codes.
   var rng = random.stream(search.seed, @codes.size), sweep = candidates.Sweep.new()
-  share = random_share(rules, search.max_refusals)
   var missing = count, refusals = 0
   while missing > 0 {
     if refusals > search.max_refusals { return :gave_up }
-    candidate = if refusals <= share {
+    candidate = if refusals < random_tries {
       candidates.draw(rules, edit rng)
     } else {
       sweep.next(rules) else return :no_room
@@ -84,6 +93,7 @@ fn CodeSet.fill(edit self, rules: Rules, count: Size, search: Search) -> Cause? 
 // Returns how many refusals to spend on random candidates. If there are few enough words, that
 // leaves the sweep enough to finish.
 fn random_share(rules: Rules, max_refusals: Size) -> Int {
-  words = rules.alphabet.size.checked_pow(rules.length) else return max_refusals / 2
-  min(words / 4, max_refusals / 2)
+  half = max_refusals / 2 + 1
+  words = rules.alphabet.size.checked_pow(rules.length) else return half
+  min(words.ceil_div(4), half)
 }

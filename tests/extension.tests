@@ -28,6 +28,12 @@ test "a shortfall says how many codes are missing, and that no more fit" {
   expect set.extend(Rules.new("AB", 3, 3), 0) == :complete([])
 }
 
+test "a request that random codes can't fill is packed in order" {
+  var set = CodeSet.new()
+  expect set.extend(Rules.new("ACGT", 6, 3), 36) is :complete(_)
+  expect set.codes[0] == "AAAAAA" and set.codes.is_sorted() and set.radius() == 1
+}
+
 test "a search that gives up doesn't say that there's no room" {
   var set = CodeSet.new()
   outcome = set.extend(dna(8), 1 << 56, Search { max_refusals: each(0, 1, 50) })
