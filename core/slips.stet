@@ -72,7 +72,8 @@ fn fill_row(above: Row, symbol: Char, query: [Char], edit row: Row) {
   var cell = above.cells[0] + 1, lowest = cell
   row.cells[0] = cell
   for at, seen in query {
-    cell = min(above.cells[at] + Int(symbol != seen), min(above.cells[at + 1], cell) + 1)
+    from_above = min(above.cells[at] + Int(symbol != seen), above.cells[at + 1] + 1)
+    cell = min(from_above, cell + 1)
     row.cells[at + 1] = cell
     lowest = min(lowest, cell)
   }
