@@ -6,13 +6,32 @@ part of labels
 pub data Pair { first: Size, second: Size, distance: Size }
 
 // Returns every pair that's as close as any, in order of their ids.
-pub fn CodeSet.closest_pairs(self) -> List<Pair> { @pairs_within(@spacing) }
+pub fn CodeSet.closest_pairs(self) -> List<Pair> {
+  claim result.is_empty() == (@codes.size < 2)
+  claim every closest in result { @lists_pairs(result, closest.distance) }
+  claim every a in result {
+    every b in result { a.distance == b.distance }
+  }
+
+  @pairs_within(@spacing)
+}
 
 // Returns every pair that's at most this far apart, closest first and then in order of their ids.
 pub fn CodeSet.pairs_within(self, limit: Size) -> List<Pair> {
+  claim @lists_pairs(result, limit)
+
   var pairs = List<Pair>(), earlier = Index.new()
   for second, word in @index.words {
-    for hit in earlier.search(word, :separation, limit, :all) {
+    invariant earlier.words == @index.words[..second]
+    invariant every pair in pairs { @is_pair(pair, limit) }
+    invariant every j in 0..second { @has_pairs_up_to(pairs, j, limit) }
+
+    hits = earlier.search(word, :separation, limit, :all)
+    for at, hit in hits {
+      invariant every pair in pairs { @is_pair(pair, limit) }
+      invariant every j in 0..second { @has_pairs_up_to(pairs, j, limit) }
+      invariant every done in hits[..at] { has_pair(pairs, done.id, second) }
+
       pairs.push(Pair { first: hit.id, second, distance: hit.slips })
     }
 
@@ -20,4 +39,27 @@ pub fn CodeSet.pairs_within(self, limit: Size) -> List<Pair> {
   }
 
   pairs.sorted_by(pair => (pair.distance, pair.first, pair.second))
+}
+
+// These are all the pairs within the limit and no others, each with its true distance.
+pub spec fn CodeSet.lists_pairs(self, pairs: [Pair], limit: Int) -> Bool {
+  (every pair in pairs { @is_pair(pair, limit) })
+    and every second in 0..@codes.size { @has_pairs_up_to(pairs, second, limit) }
+}
+
+spec fn CodeSet.is_pair(self, pair: Pair, limit: Int) -> Bool {
+  pair.first < pair.second < @codes.size
+    and pair.distance == apart(@codes[pair.first], @codes[pair.second]) <= limit
+}
+
+spec fn CodeSet.has_pairs_up_to(self, pairs: [Pair], second: Int, limit: Int) -> Bool {
+  require 0 <= second < @codes.size
+
+  every first in 0..second {
+    apart(@codes[first], @codes[second]) > limit or has_pair(pairs, first, second)
+  }
+}
+
+spec fn has_pair(pairs: [Pair], first: Int, second: Int) -> Bool {
+  any pair in pairs { pair.first == first and pair.second == second }
 }

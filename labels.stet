@@ -8,6 +8,7 @@ part audit, extension, reading
 import random
 import ./core/alignment
 import ./core/candidates
+import ./core/edits as lemmas { edits_to_start, separation, symbols }
 import ./core/index { Hit, Index }
 import ./core/rules as code_rules
 import ./core/slips { Table }
@@ -21,6 +22,27 @@ pub type CodeSet {
   // The number of symbols in the longest code.
   longest: Size,
 }
+  // A code that's been issued is never changed, dropped or moved.
+  claim every method { (old @codes).is_prefix_of(@codes) }
+  claim @index.words.size == @codes.size
+  claim every id, word in @index.words { word == symbols(@codes[id]) }
+  claim every word in @index.words { max(@spacing, 1) <= word.size <= @longest }
+  claim is_spacing(@index.words, @spacing)
+
+// No pair is closer than this, and one is exactly this close.
+spec fn is_spacing(words: [List<Char>], spacing: Int) -> Bool {
+  if words.size == 0 { return spacing == 0 }
+  if words.size == 1 { return spacing == words[0].size }
+  (every j in 0..words.size {
+    every i in 0..j { separation(words[i], words[j]) >= spacing }
+  })
+    and any j in 0..words.size {
+      any i in 0..j { separation(words[i], words[j]) == spacing }
+    }
+}
+
+// The distance between two texts, for claims.
+pub spec fn apart(a: Str, b: Str) -> Int { separation(symbols(a), symbols(b)) }
 
 // An empty code would match every sequence.
 pub data EmptyCode { id: Size }
@@ -32,8 +54,13 @@ EmptyCode is Shown {
 // Makes a set of the codes that are already issued, exactly as they are. They may have any lengths
 // and symbols, and be as close as they happen to be, which the radius and an audit will show.
 pub fn CodeSet.new(issued: [Text] = []) -> CodeSet fails EmptyCode {
+  claim fails == issued.any(code => code.is_empty())
+  claim if succeeds { result.codes == issued }
+
   var set = CodeSet { codes: [], index: Index.new(), spacing: 0, longest: 0 }
   for id, code in issued {
+    invariant set.codes == issued[..id] and issued[..id].all(earlier => not earlier.is_empty())
+
     if code.is_empty() { fail EmptyCode { id } }
     set.push(code, clearance: 0)
   }
@@ -50,13 +77,23 @@ pub fn CodeSet.radius(self) -> Size? {
 
 // Adds a code that's known to be at least `clearance` from all the others.
 fn CodeSet.push(edit self, code: Str, clearance: Size) {
+  proved require symbols(code).size >= 1
+  proved require every other in @codes { apart(other, code) >= clearance }
+  claim @codes == old @codes + [code]
+
   word = code.char_list()
   var spacing = if @codes.is_empty() { word.size } else { @spacing }
   while spacing > clearance {
+    invariant spacing <= if @codes.is_empty() { word.size } else { @spacing }
+    invariant spacing == (if @codes.is_empty() { word.size } else { @spacing })
+      or any other in @index.words { separation(other, word) == spacing }
+    decreases spacing
+
     [closer] = @index.search(word, :separation, spacing - 1, :first) else break
     spacing = closer.slips
   }
 
+  prove every other in @index.words { separation(other, word) >= spacing }
   @spacing = spacing
   @longest = max(@longest, word.size)
   @codes.push(code)
@@ -66,5 +103,7 @@ fn CodeSet.push(edit self, code: Str, clearance: Size) {
 // Returns the fewest slips that turn either code into a start of the other. That can be less than
 // their edit distance, since whatever follows a code can stand in for the symbols that it lost.
 pub fn distance(a: Str, b: Str) -> Size {
+  claim result == apart(a, b)
+
   Table.of(a.char_list(), b.char_list()).score(:separation)
 }

@@ -26,3 +26,6 @@ pub spec fn edits_to_start(word: [Char], sequence: [Char]) -> Int {
 pub spec fn separation(a: [Char], b: [Char]) -> Int {
   min(edits_to_start(a, b), edits_to_start(b, a))
 }
+
+// A text's characters.
+pub spec fn symbols(text: Str) -> [Char] { text.chars.remaining() }
