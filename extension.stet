@@ -13,6 +13,9 @@ pub fn repeats(alphabet: Str, times: Size) -> List<Text> {
 
 // Adds a candidate of your own as the last code, or says why it can't and changes nothing.
 pub fn CodeSet.add(edit self, rules: Rules, candidate: Str) fails Refusal {
+  claim succeeds == may_join(rules, candidate, old @codes)
+  claim if succeeds { @codes == old @codes + [candidate] } else { identical(self, old self) }
+
   code_rules.check_spelling(rules, candidate)
   if @index.search(candidate.char_list(), :separation, rules.distance - 1, :first) is [near] {
     fail :too_close(id: near.id, distance: near.slips)
@@ -50,6 +53,13 @@ pub fn CodeSet.extend(
   count: Size,
   search: Search = Search {},
 ) -> Extension {
+  claim is_extension(rules, old @codes, @codes)
+  claim match result {
+    :complete(added) => @codes == old @codes + added and added.size == count
+    :shortfall(added, missing, _) =>
+      @codes == old @codes + added and missing == count - added.size > 0
+  }
+
   before = copy self
   var cause = @fill(rules, count, search, random_tries: random_share(rules, search.max_refusals))
   if cause is not none {
@@ -68,10 +78,18 @@ pub fn CodeSet.extend(
 // Draws random candidates until `random_tries` of them have been refused. A sweep then finds the
 // gaps that are left, or shows that there are none.
 fn CodeSet.fill(edit self, rules: Rules, count: Size, search: Search, random_tries: Int) -> Cause? {
+  claim is_extension(rules, old @codes, @codes)
+  claim @codes.size <= old @codes.size + count
+  claim (result is none) == (@codes.size == old @codes.size + count)
+
   // With one stream for a seed, a second call would begin by proposing the first one's codes.
   var rng = random.stream(search.seed, @codes.size), sweep = candidates.Sweep.new()
   var missing = count, refusals = 0
   while missing > 0 {
+    invariant is_extension(rules, old @codes, @codes)
+    invariant @codes.size + missing == old @codes.size + count
+    decreases missing + search.max_refusals + 1 - refusals
+
     if refusals > search.max_refusals { return :gave_up }
     candidate = if refusals < random_tries {
       candidates.draw(rules, edit rng)
@@ -96,4 +114,16 @@ fn random_share(rules: Rules, max_refusals: Size) -> Int {
   half = max_refusals / 2 + 1
   words = rules.alphabet.size.checked_pow(rules.length) else return half
   min(words.ceil_div(4), half)
+}
+
+// The code meets every rule, and keeps its distance from all the others.
+pub spec fn may_join(rules: Rules, code: Str, others: [Text]) -> Bool {
+  code_rules.is_well_spelled(rules, code)
+    and every other in others { apart(other, code) >= rules.distance }
+}
+
+// The old codes are as they were, and each new one could join all those before it.
+pub spec fn is_extension(rules: Rules, before: [Text], after: [Text]) -> Bool {
+  before.is_prefix_of(after)
+    and every id in before.size..after.size { may_join(rules, after[id], after[..id]) }
 }

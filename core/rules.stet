@@ -1,5 +1,7 @@
 // What a new code has to be like.
 
+import ./edits { symbols }
+
 pub type Rules {
   pub readonly alphabet: List<Char>,
   pub readonly length: Size,
@@ -48,10 +50,17 @@ Refusal is Shown {
 // Each character of the alphabet is a symbol. To correct n slips, ask for a distance of 2n + 1.
 pub fn Rules.new(alphabet: Str, length: Int, distance: Int, forbidden: [Text] = []) -> Rules
     fails InvalidRules {
-  symbols = alphabet.char_list()
-  if symbols.is_empty() { fail :empty_alphabet }
+  claim if succeeds {
+    result.alphabet == symbols(alphabet)
+      and result.length == length
+      and result.distance == distance
+      and result.forbidden == forbidden
+  }
+
+  letters = alphabet.char_list()
+  if letters.is_empty() { fail :empty_alphabet }
   var seen = Set<Char>()
-  for symbol in symbols {
+  for symbol in letters {
     if seen.has(symbol) { fail :repeated_symbol(symbol) }
     seen.add(symbol)
   }
@@ -59,11 +68,19 @@ pub fn Rules.new(alphabet: Str, length: Int, distance: Int, forbidden: [Text] = 
   if length < 1 or Size.of(length) is none { fail :length_out_of_range(length) }
   if not (1 <= distance <= length) { fail :distance_out_of_range(distance) }
   if forbidden.any(run => run.is_empty()) { fail :empty_run }
-  Rules { alphabet: symbols, length, distance, forbidden }
+  Rules { alphabet: letters, length, distance, forbidden }
+}
+
+pub spec fn is_well_spelled(rules: Rules, code: Str) -> Bool {
+  symbols(code).size == rules.length
+    and (every symbol in symbols(code) { rules.alphabet.has(symbol) })
+    and every run in rules.forbidden { not code.contains(run) }
 }
 
 // Checks all that doesn't depend on the other codes.
 pub fn check_spelling(rules: Rules, code: Str) fails Refusal {
+  claim succeeds == is_well_spelled(rules, code)
+
   word = code.char_list()
   if word.size != rules.length { fail :wrong_length(word.size) }
   for symbol in word {
