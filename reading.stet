@@ -27,9 +27,33 @@ pub type Reading =
 // Finds the code that takes the fewest slips to turn into a start of the sequence. Only the first
 // symbols are looked at, so the sequence can be of any length.
 pub fn CodeSet.read(self, sequence: Str) -> Reading {
+  // Damage within the radius always reads as the original.
+  claim every id in 0..@codes.size {
+    if @radius() is some(radius) and @slips_from(id, sequence) <= radius {
+      result is :found(closest) and closest.id == id
+    }
+  }
+
+  claim match result {
+    :found(closest) =>
+      @is_only_match(closest, sequence) and @slips_from(closest.id, sequence) <= (@radius() else 0)
+    :beyond_radius(closest) =>
+      @is_only_match(closest, sequence) and @slips_from(closest.id, sequence) > (@radius() else 0)
+    :ambiguous(ids, slips) => @are_tied(ids, slips, sequence)
+    :no_codes => @codes.is_empty()
+  }
+
   if @codes.is_empty() { return :no_codes }
   hits = @nearest(sequence)
   Hit { id, slips } = hits[0]
+  prove every i in 0..@codes.size {
+    every j in 0..i {
+      @spacing <= @slips_from(j, sequence) + @slips_from(i, sequence)
+    }
+  } by {
+    lemmas.no_sequence_is_near_both(@index.words[j], @index.words[i], symbols(sequence))
+  }
+
   if hits.size > 1 {
     return :ambiguous(ids: hits.map(hit => hit.id).sorted(), slips)
   }
@@ -50,8 +74,31 @@ pub fn CodeSet.read(self, sequence: Str) -> Reading {
 // Most reads have few slips, and a search with a low limit is far quicker, so the limit starts
 // at 0.
 fn CodeSet.nearest(self, sequence: Str) -> List<Hit> {
-  for limit in 0..=@longest {
-    hits = @index.search(first_symbols(sequence, @longest + limit), :reading, limit, :all)
+  proved require not @codes.is_empty()
+  claim not result.is_empty()
+  claim every j in 0..result.size {
+    every i in 0..j { result[i].id != result[j].id }
+  }
+
+  claim every hit in result {
+    hit.id < @codes.size and hit.slips == @slips_from(hit.id, sequence) == result[0].slips
+  }
+
+  claim every id in 0..@codes.size {
+    @slips_from(id, sequence) > result[0].slips or any hit in result { hit.id == id }
+  }
+
+  for limit in 0..@longest + 1 {
+    invariant every id in 0..@codes.size { @slips_from(id, sequence) >= limit }
+
+    window = first_symbols(sequence, @longest + limit)
+    prove every id, word in @index.words {
+      min(edits_to_start(word, window), limit + 1) == min(@slips_from(id, sequence), limit + 1)
+    } by {
+      lemmas.far_symbols_dont_matter(word, symbols(sequence), window.size, limit)
+    }
+
+    hits = @index.search(window, :reading, limit, :all)
     if not hits.is_empty() { return hits }
   }
 
@@ -59,11 +106,37 @@ fn CodeSet.nearest(self, sequence: Str) -> List<Hit> {
 }
 
 fn first_symbols(text: Str, count: Int) -> List<Char> {
-  var symbols = List<Char>()
+  claim result.is_prefix_of(symbols(text)) and result.size == min(max(count, 0), symbols(text).size)
+
+  var start = List<Char>()
   for symbol in text.chars {
-    if symbols.size >= count { break }
-    symbols.push(symbol)
+    invariant start + symbols(_rest) == symbols(text) and start.size <= max(count, 0)
+
+    if start.size >= count { break }
+    start.push(symbol)
   }
 
-  symbols
+  start
+}
+
+// The fewest slips that turn a code into a start of the sequence.
+pub spec fn CodeSet.slips_from(self, id: Int, sequence: Str) -> Int {
+  require 0 <= id < @codes.size
+
+  edits_to_start(symbols(@codes[id]), symbols(sequence))
+}
+
+// Every other code is farther from the sequence than this one.
+pub spec fn CodeSet.is_only_match(self, closest: Match, sequence: Str) -> Bool {
+  closest.id < @codes.size and closest.code == @codes[closest.id] and every id in 0..@codes.size {
+    id == closest.id or @slips_from(id, sequence) > @slips_from(closest.id, sequence)
+  }
+}
+
+// These are several codes, which take exactly this many slips, and all the others take more.
+pub spec fn CodeSet.are_tied(self, ids: [Size], slips: Int, sequence: Str) -> Bool {
+  ids.size >= 2
+    and (every i in 1..ids.size { ids[i - 1] < ids[i] })
+    and (every id in ids { id < @codes.size and @slips_from(id, sequence) == slips })
+    and every id in 0..@codes.size { ids.has(id) or @slips_from(id, sequence) > slips }
 }
