@@ -27,6 +27,9 @@ pub type Reading =
 // Finds the code that takes the fewest slips to turn into a start of the sequence. Only the first
 // symbols are looked at, so the sequence can be of any length.
 pub fn CodeSet.read(self, sequence: Str) -> Reading {
+  claim never panics
+  claim terminates
+
   // Damage within the radius always reads as the original.
   claim every id in 0..@codes.size {
     if @radius() is some(radius) and @slips_from(id, sequence) <= radius {
@@ -59,7 +62,9 @@ pub fn CodeSet.read(self, sequence: Str) -> Reading {
   }
 
   word = @index.words[id]
-  aligned = alignment.align(word, first_symbols(sequence, word.size + slips))
+  window = first_symbols(sequence, word.size + slips)
+  proof lemmas.far_symbols_dont_matter(word, symbols(sequence), window.size, slips)
+  aligned = alignment.align(word, window)
   closest = Match {
     id,
     code: @codes[id],

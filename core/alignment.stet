@@ -1,5 +1,6 @@
 // Lines a code up with the start of a sequence, to find where it ends and what happened to it.
 
+import ./edits as lemmas { edits, edits_to_start }
 import ./slips { Table }
 
 // One step from what was read to the code. `at` is a byte offset in the sequence as it was read.
@@ -24,10 +25,16 @@ pub data Alignment { repairs: List<Repair>, end: Size, other_ends: List<Size> }
 // Of the ends that take the fewest repairs, this picks the nearest to the code's length, and the
 // earlier of two. So a wrong last symbol is taken to be replaced, and not lost.
 pub fn align(code: [Char], sequence: [Char]) -> Alignment {
+  claim result.repairs.size == edits_to_start(code, sequence)
+
   table = Table.of(code, sequence)
   fewest = table.score(:reading)
+  spec witness = lemmas.best_end(code, sequence)
   var ends = List<Size>()
-  for end in 0..=sequence.size {
+  for end in 0..sequence.size + 1 {
+    invariant every found in ends { found < end and edits(code, sequence[..found]) == fewest }
+    invariant end <= witness or not ends.is_empty()
+
     if table.cell(code.size, end) == fewest { ends.push(end) }
   }
 
@@ -41,8 +48,15 @@ pub fn align(code: [Char], sequence: [Char]) -> Alignment {
 
 // Walks back through the table, from the whole of the code and of `seen` to none of either.
 fn trace_repairs(table: Table, code: [Char], seen: [Char]) -> List<Repair> {
+  proved require table.word == code and seen.is_prefix_of(table.query)
+  claim result.size == edits(code, seen)
+
   var repairs = List<Repair>(), i = code.size, j = seen.size, at = byte_size(seen)
   while i > 0 or j > 0 {
+    invariant 0 <= i <= code.size and 0 <= j <= seen.size and at == byte_size(seen[..j])
+    invariant repairs.size + edits(code[..i], seen[..j]) == edits(code, seen)
+    decreases i + j
+
     slips = table.cell(i, j)
     if i > 0 and j > 0 and slips == table.cell(i - 1, j - 1) + Int(code[i - 1] != seen[j - 1]) {
       (i, j) = (i - 1, j - 1)

@@ -122,6 +122,7 @@ pub fn Table.follow(edit self, word: [Char], measure: Measure, limit: Int) -> Si
 
   while @depth < word.size and @score(measure) <= limit {
     invariant @word.is_prefix_of(word) and @query == old @query
+    decreases word.size - @depth
 
     @push(word[@depth])
   }

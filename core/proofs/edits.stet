@@ -28,7 +28,7 @@ pub proof fn no_detour_is_shorter(a: [Char], via: [Char], b: [Char]) {
 }
 
 // The size of a start of the sequence that's closest to the word.
-spec fn best_end(word: [Char], sequence: [Char]) -> Int {
+pub spec fn best_end(word: [Char], sequence: [Char]) -> Int {
   claim 0 <= result <= sequence.size
   claim edits(word, sequence[..result]) == edits_to_start(word, sequence)
   decreases sequence.size
