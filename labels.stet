@@ -72,6 +72,12 @@ pub fn CodeSet.new(issued: [Text] = []) -> CodeSet fails EmptyCode {
 // none if the set is empty, or if one code starts with another, so that even a clean read may be
 // ambiguous. Adding codes can lower it.
 pub fn CodeSet.radius(self) -> Size? {
+  // It's the most slips that are less than half the distance of the closest pair.
+  claim match result {
+    some(slips) => 2 * slips < @spacing <= 2 * slips + 2
+    none => @spacing == 0
+  }
+
   if @spacing == 0 { none } else { (@spacing - 1) / 2 }
 }
 

@@ -39,9 +39,9 @@ pub fn CodeSet.read(self, sequence: Str) -> Reading {
 
   claim match result {
     :found(closest) =>
-      @is_only_match(closest, sequence) and @slips_from(closest.id, sequence) <= (@radius() else 0)
+      @is_only_match(closest, sequence) and closest.repairs.size <= (@radius() else 0)
     :beyond_radius(closest) =>
-      @is_only_match(closest, sequence) and @slips_from(closest.id, sequence) > (@radius() else 0)
+      @is_only_match(closest, sequence) and closest.repairs.size > (@radius() else 0)
     :ambiguous(ids, slips) => @are_tied(ids, slips, sequence)
     :no_codes => @codes.is_empty()
   }
@@ -49,6 +49,8 @@ pub fn CodeSet.read(self, sequence: Str) -> Reading {
   if @codes.is_empty() { return :no_codes }
   hits = @nearest(sequence)
   Hit { id, slips } = hits[0]
+
+  // So if one code is within the radius, every other is beyond it.
   prove every i in 0..@codes.size {
     every j in 0..i {
       @spacing <= @slips_from(j, sequence) + @slips_from(i, sequence)
@@ -131,11 +133,14 @@ pub spec fn CodeSet.slips_from(self, id: Int, sequence: Str) -> Int {
   edits_to_start(symbols(@codes[id]), symbols(sequence))
 }
 
-// Every other code is farther from the sequence than this one.
+// Every other code is farther from the sequence than this one, which has the fewest repairs.
 pub spec fn CodeSet.is_only_match(self, closest: Match, sequence: Str) -> Bool {
-  closest.id < @codes.size and closest.code == @codes[closest.id] and every id in 0..@codes.size {
-    id == closest.id or @slips_from(id, sequence) > @slips_from(closest.id, sequence)
-  }
+  closest.id < @codes.size
+    and closest.code == @codes[closest.id]
+    and closest.repairs.size == @slips_from(closest.id, sequence)
+    and every id in 0..@codes.size {
+      id == closest.id or @slips_from(id, sequence) > closest.repairs.size
+    }
 }
 
 // These are several codes, which take exactly this many slips, and all the others take more.
