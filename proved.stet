@@ -50,6 +50,8 @@ proof fn a_slip_is_one_edit(word: [Char], slip: Slip) {
   claim edits(word, after_slip(word, slip)) <= 1
 
   shared_end_is_free([], [], word)
+
+  // Each kind of slip swaps at most one symbol for at most one.
   match slip {
     :replaced(at, other) if at < word.size => one_change(word, at, at + 1, [other])
     :added(at, extra) if at <= word.size => one_change(word, at, at, [extra])

@@ -109,6 +109,8 @@ pub fn Index.search(
     } else {
       spec from = at - 1
       at = @end_of_stretch(at, table.depth)
+
+      // Each word in the stretch starts with the table's word, which is already too far away.
       prove every place in from..at { measured(measure, @words[@order[place]], query) > limit } by {
         a_start_scores_no_more(measure, @words[@order[place]], table.depth, query)
       }

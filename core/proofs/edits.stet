@@ -74,6 +74,9 @@ pub proof fn less_word_is_no_more_separate(word: [Char], size: Int, other: [Char
 
   less_word_is_no_farther(word, size, other)
   end = best_end(other, word)
+
+  // If the other's closest start runs past the shorter word, that word is as close to a start of
+  // it.
   if end <= size {
     less_sequence_is_no_closer(other, word[..size], end)
     prove word[..size][..end] == word[..end]
@@ -116,7 +119,7 @@ proof fn through_a_start(a: [Char], b: [Char], text: [Char], size: Int) {
   claim edits_to_start(a, b) <= edits(a, text[..size]) + edits(b, text)
 
   edits_are_symmetric(b, text)
-  less_word_is_no_farther(text, size, b)
+  less_word_is_no_farther(text, size, b)  // This picks the start of b, and the rest is a triangle.
   end = best_end(text[..size], b)
   no_detour_is_shorter(a, text[..size], b[..end])
   less_sequence_is_no_closer(a, b, end)
