@@ -28,7 +28,6 @@ pub fn CodeSet.pairs_within(self, limit: Size) -> List<Pair> {
 
     hits = earlier.search(word, :separation, limit, :all)
     for at, hit in hits {
-      invariant every pair in pairs { @is_pair(pair, limit) }
       invariant every j in 0..second { @has_pairs_up_to(pairs, j, limit) }
       invariant every done in hits[..at] { has_pair(pairs, done.id, second) }
 

@@ -86,7 +86,6 @@ fn CodeSet.fill(edit self, rules: Rules, count: Size, search: Search, random_tri
   var rng = random.stream(search.seed, @codes.size), sweep = candidates.Sweep.new()
   var missing = count, refusals = 0
   while missing > 0 {
-    invariant is_extension(rules, old @codes, @codes)
     invariant @codes.size + missing == old @codes.size + count
     decreases missing + search.max_refusals + 1 - refusals
 

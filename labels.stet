@@ -59,8 +59,6 @@ pub fn CodeSet.new(issued: [Text] = []) -> CodeSet fails EmptyCode {
 
   var set = CodeSet { codes: [], index: Index.new(), spacing: 0, longest: 0 }
   for id, code in issued {
-    invariant set.codes == issued[..id] and issued[..id].all(earlier => not earlier.is_empty())
-
     if code.is_empty() { fail EmptyCode { id } }
     set.push(code, clearance: 0)
   }

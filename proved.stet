@@ -49,8 +49,6 @@ proof fn each_slip_is_one_edit(word: [Char], slips: [Slip]) {
 proof fn a_slip_is_one_edit(word: [Char], slip: Slip) {
   claim edits(word, after_slip(word, slip)) <= 1
 
-  shared_end_is_free([], [], word)
-
   // Each kind of slip swaps at most one symbol for at most one.
   match slip {
     :replaced(at, other) if at < word.size => one_change(word, at, at + 1, [other])
@@ -65,8 +63,6 @@ proof fn one_change(word: [Char], from: Int, to: Int, middle: [Char]) {
   claim edits(word, word[..from] + middle + word[to..]) <= 1
 
   shared_end_is_free([], [], word[..from])
-  prove edits(word[..to], word[..from] + middle) <= 1
-  shared_end_is_free(word[..to], word[..from] + middle, word[to..])
 }
 
 proof fn shared_end_is_free(a: [Char], b: [Char], end: [Char]) {

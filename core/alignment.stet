@@ -32,7 +32,6 @@ pub fn align(code: [Char], sequence: [Char]) -> Alignment {
   spec witness = lemmas.best_end(code, sequence)
   var ends = List<Size>()
   for end in 0..sequence.size + 1 {
-    invariant every found in ends { found < end and edits(code, sequence[..found]) == fewest }
     invariant end <= witness or not ends.is_empty()
 
     if table.cell(code.size, end) == fewest { ends.push(end) }

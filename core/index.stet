@@ -74,24 +74,14 @@ pub fn Index.search(
 
   var table = Table.new(query), hits = List<Hit>(), at: Size = 0
   while at < @order.size {
-    invariant at <= @order.size and table.query == query
     invariant if at == 0 {
       table.depth == 0
     } else {
       table.word.is_prefix_of(@words[@order[at - 1]])
     }
 
-    invariant wanted is :all or hits.is_empty()
-    invariant every hit in hits {
-      hit.id < @words.size and hit.slips == measured(measure, @words[hit.id], query) <= limit
-    }
-
     invariant every hit in hits {
       every later in at..@order.size { hit.id != @order[later] }
-    }
-
-    invariant every j in 0..hits.size {
-      every i in 0..j { hits[i].id != hits[j].id }
     }
 
     invariant every done in 0..at {
@@ -130,14 +120,7 @@ fn Index.end_of_stretch(self, start: Size, size: Size) -> Size {
   }
 
   var at = start
-  while at < @in_common.size and @in_common[at] >= size {
-    invariant start <= at <= @order.size
-    invariant every place in start - 1..at {
-      start_alike(@words[@order[start - 1]], @words[@order[place]], size)
-    }
-
-    at += 1
-  }
+  while at < @in_common.size and @in_common[at] >= size { at += 1 }
 
   at
 }

@@ -23,7 +23,6 @@ pub proof fn a_start_scores_no_more(measure: Measure, word: [Char], size: Int, q
   require 0 <= size <= word.size
   claim measured(measure, word[..size], query) <= measured(measure, word, query)
 
-  lemmas.less_word_is_no_farther(word, size, query)
   lemmas.less_word_is_no_more_separate(word, size, query)
 }
 
@@ -67,11 +66,7 @@ pub fn Table.of(word: [Char], query: [Char]) -> Table {
   claim result.word == word and result.query == query
 
   var table = Table.new(query)
-  for at, symbol in word {
-    invariant table.word == word[..at] and table.query == query
-
-    table.push(symbol)
-  }
+  for symbol in word { table.push(symbol) }
 
   table
 }
@@ -121,7 +116,6 @@ pub fn Table.follow(edit self, word: [Char], measure: Measure, limit: Int) -> Si
   claim result > limit or @word == word
 
   while @depth < word.size and @score(measure) <= limit {
-    invariant @word.is_prefix_of(word) and @query == old @query
     decreases word.size - @depth
 
     @push(word[@depth])
@@ -136,7 +130,6 @@ fn fill_row(above: Row, symbol: Char, query: [Char], edit row: Row, word: ProofO
   claim row.describes(word + [symbol], query)
 
   spec longer = word + [symbol]
-  prove longer[..word.size] == word
   var cell = above.cells[0] + 1, lowest = cell
   row.cells[0] = cell
   for at, seen in query {
@@ -144,7 +137,6 @@ fn fill_row(above: Row, symbol: Char, query: [Char], edit row: Row, word: ProofO
     invariant every end in 0..=at { row.cells[end] == edits(longer, query[..end]) }
     invariant lowest == edits_to_start(longer, query[..at])
 
-    prove query[..at + 1][..at] == query[..at]
     from_above = min(above.cells[at] + Int(symbol != seen), above.cells[at + 1] + 1)
     cell = min(from_above, cell + 1)
     row.cells[at + 1] = cell

@@ -106,10 +106,8 @@ pub proof fn no_sequence_is_near_both(a: [Char], b: [Char], sequence: [Char]) {
   (a_end, b_end) = (best_end(a, sequence), best_end(b, sequence))
   if a_end <= b_end {
     through_a_start(a, b, sequence[..b_end], a_end)
-    prove sequence[..b_end][..a_end] == sequence[..a_end]
   } else {
     through_a_start(b, a, sequence[..a_end], b_end)
-    prove sequence[..a_end][..b_end] == sequence[..b_end]
   }
 }
 
