@@ -14,3 +14,14 @@
 5. The repairs really turn what was read, up to the remainder, into the code, and no fewer would do.
 6. If I get fewer codes than I asked for, I'm told so.
 7. An audit shows every closest pair, with its true distance.
+
+## Other rules
+- A symbol is one Unicode code point, and is compared exactly. Case isn't folded, and spaces and hyphens aren't skipped.
+- A sequence may have symbols that are in no alphabet, such as N for an unreadable base. Each is a slip like any other.
+- Swapping two neighbors isn't a slip of its own, and counts as up to two.
+- Issued codes needn't meet the rules, and each call that adds codes may have different rules.
+- A code that was issued twice is kept twice. It's a pair at distance 0, and reads as ambiguous.
+- The radius comes from the codes that a set has, and not from the distance that was asked for. So one close pair of issued codes lowers it for the whole set. With one code, it's the most slips that are less than half its length.
+- No code is farther from another than the shorter one's length. So a distance above the length is refused, and an issued code that's shorter than the distance leaves room for no new ones.
+- A forbidden run may have symbols from outside the alphabet, so that one list can serve several alphabets. Such a run forbids nothing.
+- If random codes fall short, `extend` tries again in the alphabet's order and keeps the larger set. Those codes start alike, and don't depend on the seed.

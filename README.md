@@ -1,2 +1,86 @@
 # labels
 Builds and extends sets of short codes that stay far apart under substitutions, insertions and deletions, and reads damaged codes back without guessing.
+
+It's a Stet package for sample tags, spoken pickup codes and the like. To use it, run `stet add PATH/TO/THIS/FOLDER my/labels` in your project.
+
+```stet
+import my/labels { CodeSet, Rules }
+
+fn main() {
+  var tags = CodeSet.new(["ACGTACGT", "TTGACCAG"])  // These are already in use.
+  rules = Rules.new("ACGT", length: 8, distance: 3, forbidden: ["GGC"] + labels.repeats("ACGT", 3))
+  match tags.extend(rules, 94) {
+    :complete(added) => Console.print("{added.size} new tags")
+    :shortfall(_, missing, cause) => Console.print("{missing} tags are missing: {cause}")
+  }
+
+  sequence = "TTGCCAGGATTACA"
+  match tags.read(sequence) {
+    :found(tag) => Console.print("{tag.code} {tag.repairs} {sequence[tag.remainder_start..]}")
+    :ambiguous(ids, _) => Console.print("{ids.size} tags are equally close")
+    :beyond_radius(_) | :no_codes => Console.print("unreadable")
+  }
+}
+```
+```text
+94 new tags
+TTGACCAG [insert A at 3] GATTACA
+```
+demo/main.stet is a longer example.
+
+## Calls
+A *slip* is one symbol that's replaced, added or lost. The *distance* between two codes is the fewest slips that turn either into a start of the other. Plain edit distance isn't enough, since the text after a code can stand in for what it lost. To correct n slips, ask for a distance of 2n + 1.
+
+| Call | What it does |
+|-|-|
+| `CodeSet.new(issued)` | Takes the codes that are in use, exactly as they are. It only refuses an empty one. |
+| `set.codes` | Lists the codes in the order of their issue. A code's id is its position. Save this list to keep the set. |
+| `Rules.new(alphabet, length, distance, forbidden)` | Says what new codes have to be like. `repeats(alphabet, 3)` lists the runs AAA, CCC and so on. |
+| `set.extend(rules, count, search)` | Adds `count` generated codes, or reports a shortfall and keeps those that it found. The optional `Search { seed, max_refusals }` picks other codes, or sets how long it tries. |
+| `set.add(rules, candidate)` | Adds a code of your own, or fails with the reason. |
+| `set.radius()` | Returns how many slips are always corrected. It's none if the set is empty, or if one code starts with another. |
+| `set.closest_pairs()`, `set.pairs_within(limit)` | Audit the set. `distance(a, b)` measures any two texts. |
+| `set.read(sequence)` | Finds the code at the start of a sequence of any length. |
+
+| A reading | Means |
+|-|-|
+| `found(match)` | One code is closest, and it's undamaged or within the radius. |
+| `beyond_radius(match)` | One code is closest, but it has too much damage to be sure of. |
+| `ambiguous(ids, slips)` | These codes are equally close. |
+| `no_codes` | The set is empty. |
+
+A match has the `id`, the `code`, the `repairs` and `remainder_start`. Positions are byte offsets in the sequence.
+
+- **The code can be certain when its end isn't.** If ACGT is read as ACGxy, its T was either replaced or lost. `other_remainder_starts` lists the ends that take as few repairs as the one that's given. Some slips leave no trace at all, as when the T is lost and the remainder begins with a T.
+- **Damage beyond the radius can look like another code,** which is then found. No reader could tell.
+- **A shortfall of `no_room`** means that no code fits beside those that the set now has. A cleverer choice from the start might have fitted more. `gave_up` means that the search reached `max_refusals`.
+- **Generated codes are no secret,** since the same set, rules and seed give the same ones.
+
+## What's proved
+These hold for every set, alphabet and sequence.
+- A code with no more slips than the radius is read as that code, whatever follows it (proved.stet).
+- A read always returns, without a panic. It names one code only if all the others are farther, and otherwise lists exactly those that tie. It gives the smallest possible number of repairs, and says `found` exactly when there are none or they're within the radius.
+- The radius is the most slips that are less than half the distance of the closest pair.
+- Issued codes are never changed, dropped or moved.
+- Every new code has the right length and symbols, has no forbidden run, and keeps the distance from every code before it. `add` accepts exactly such codes, and a refusal changes nothing. `extend` puts each candidate through that same check.
+- `extend` says `complete` only if it added as many codes as you asked for, and otherwise says how many are missing.
+- An audit lists all the closest pairs, or all within the limit, and no others, with their true distances.
+
+## What's only tested
+Most of these are compared with the plain model in tests/model.tests.
+- That the repairs, when they're made, give the code, and where the remainder may begin.
+- That `extend` finds codes when there's room, and that `no_room` is true.
+- Which rules `Rules.new` refuses, and the reason that's given for refusing a candidate.
+- That an audit is in order, and has no pair twice.
+
+## Speed
+test/full_size.stet gave these times on one core.
+
+| Set | Build | `CodeSet.new` | Audit | A damaged read |
+|-|-:|-:|-:|-:|
+| 300 codes of 8 from ACGT, distance 3 | 0.25 s | 1 ms | 2 ms | 3 µs |
+| 5,000 of 12 from ACGT, distance 3 | 0.3 s | 0.2 s | 0.6 s | 14 µs |
+| 384 of 24 from ACGT, distance 9 | 45 ms | 32 ms | 36 ms | 110 µs |
+| 10,000 of 6 from 30 symbols, distance 3 | 1.5 s | 1.1 s | 1.8 s | 45 µs |
+
+The first three columns grow almost with the square of the number of codes, so make a large set once and keep it. 100,000 codes of 16 take about a minute to build, and 5 to audit. A shortfall can take far longer than a success: finding that 3,784 codes of 10 fill ACGT takes 20 s. Comparing two codes takes time and memory in proportion to the square of their length.
