@@ -1,3 +1,4 @@
+import ../tests/checks { repaired }
 import ../tests/model { Code, Word, spelled }
 
 fn described(code: Str, sequence: Str) -> Text {
@@ -17,31 +18,11 @@ test described {
   "äöüß", "äüßé"    => "insert ö at 2|é|[]"
 }
 
-// Makes the repairs from last to first, so that their offsets stay right.
-fn repaired(seen: Str, repairs: [Repair]) -> Text {
-  var text: Text = seen
-  for repair in reverse repairs {
-    (at, before, after) = match repair {
-      :replace(at, found, expected) => (at, "{found}", "{expected}")
-      :remove(at, found) => (at, "{found}", "")
-      :insert(at, expected) => (at, "", "{expected}")
-    }
-
-    expect seen[at..].starts_with(before)
-    text.replace_range(at, at + before.size, after)
-  }
-
-  text
-}
-
 fn expect_best_alignment(code: Str, sequence: Str) {
   found = align(code.char_list(), sequence.char_list())
-  fewest = model.slips_to_a_start(code, sequence)
-  expect found.repairs.size == fewest
+  expect found.repairs.size == model.slips_to_a_start(code, sequence)
   expect repaired(sequence[..found.end], found.repairs) == code
-
-  best_starts = model.starts(sequence).filter(start => model.edit_distance(code, start) == fewest)
-  expect (found.other_ends + [found.end]).sorted() == best_starts.map(start => start.size)
+  expect (found.end, found.other_ends) == model.ends(code, sequence)
 }
 
 test "the repairs restore the code, and no fewer would" (code: Code, sequence: Word) {

@@ -77,6 +77,15 @@ pub fn slips_to_a_start(code: Str, sequence: Str) -> Int {
   starts(sequence).map(start => edit_distance(code, start)).min() else panic("no starts")
 }
 
+// Returns where the code is taken to end, and the other ends that need as few slips, as byte
+// offsets.
+pub fn ends(code: Str, sequence: Str) -> (Size, List<Size>) {
+  fewest = slips_to_a_start(code, sequence)
+  tied = starts(sequence).filter(start => edit_distance(code, start) == fewest)
+  chosen = tied.sorted_by(start => ((start.char_count() - code.char_count()).abs(), start.size))[0]
+  (chosen.size, tied.filter(start => start != chosen).map(start => start.size))
+}
+
 pub fn distance(a: Str, b: Str) -> Int { min(slips_to_a_start(a, b), slips_to_a_start(b, a)) }
 
 pub data Constraints { alphabet: Text, length: Size, distance: Size, forbidden: List<Text> }

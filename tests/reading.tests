@@ -1,4 +1,5 @@
 import labels { CodeSet, Match }
+import ./checks { expect_model_reading }
 import ./model { Codes, Word, spelled }
 
 test "a damaged code comes back with its repairs and its remainder" {
@@ -15,6 +16,17 @@ test "a damaged code comes back with its repairs and its remainder" {
 test "an end that's in doubt is reported" {
   reading = CodeSet.new(["TTTTTT", "ACGACG"]).read("ACGAChello")
   expect reading is :found(Match { remainder_start: 6, other_remainder_starts: [5], .. })
+}
+
+test "of two ends that are as near the code's length, the earlier is given" {
+  // Either the first A was lost, or a B was added in front.
+  reading = CodeSet.new(["ABAB"]).read("BABAB")
+  expect reading is :found(Match { remainder_start: 3, other_remainder_starts: [5], .. })
+}
+
+test "an end is near the code's length in symbols, and not in bytes" {
+  reading = CodeSet.new(["ACGT"]).read("ACG😀T")
+  expect reading is :found(Match { remainder_start: 7, other_remainder_starts: [3, 8], .. })
 }
 
 test "equally close codes are ambiguous" {
@@ -38,33 +50,17 @@ test "a set with no radius still accepts a clean code" {
 test "an empty set reads nothing" { expect CodeSet.new().read("ACGT") == :no_codes }
 
 test "a reading is the model's" (issued: Codes, input: Word) {
-  (codes, sequence) = (issued.map(spelled), spelled(input))
-  set = CodeSet.new(codes)
-  reading = set.read(sequence)
-  slips = codes.map(code => model.slips_to_a_start(code, sequence))
-  fewest = slips.min() else {
-    expect reading == :no_codes
-    return
+  expect_model_reading(CodeSet.new(issued.map(spelled)), spelled(input))
+}
+
+// With one code there's never a tie, so each of these has repairs and an end to check.
+test "every short sequence is read as the model reads it" {
+  for code in model.all_words("a€😀", each(1..=3)) {
+    set = CodeSet.new([code])
+    for length in 0..=5 {
+      for sequence in model.all_words("a€😀", length) { expect_model_reading(set, sequence) }
+    }
   }
-
-  nearest = List<Size>.filled_by(codes.size, id => id).filter(id => slips[id] == fewest)
-  if nearest.size > 1 {
-    expect reading == :ambiguous(ids: nearest, slips: fewest)
-    return
-  }
-
-  closest = match reading {
-    :found(only) | :beyond_radius(only) => only
-    :ambiguous(_, _) | :no_codes => panic("one code is closest")
-  }
-
-  expect (reading is :found(_)) == (fewest <= (set.radius() else 0))
-  expect closest.id == nearest[0] and closest.code == codes[closest.id]
-  expect closest.repairs.size == fewest
-
-  ends = model.starts(sequence).filter(start => model.edit_distance(closest.code, start) == fewest)
-  expect (closest.other_remainder_starts + [closest.remainder_start]).sorted()
-    == ends.map(start => start.size)
 }
 
 // Returns whether each code is found after any such damage, with any two symbols after it or none.

@@ -1,0 +1,49 @@
+// Compares what the package returns with the model, for several files of tests.
+
+import labels { CodeSet, Repair }
+import ./model
+
+// Makes the repairs from last to first, so that their offsets stay right.
+pub fn repaired(seen: Str, repairs: [Repair]) -> Text {
+  var text: Text = seen, next = seen.size
+  for repair in reverse repairs {
+    (at, before, after) = match repair {
+      :replace(at, found, expected) => (at, "{found}", "{expected}")
+      :remove(at, found) => (at, "{found}", "")
+      :insert(at, expected) => (at, "", "{expected}")
+    }
+
+    expect seen[at..next].starts_with(before)
+    text.replace_range(at, at + before.size, after)
+    next = at
+  }
+
+  text
+}
+
+pub fn expect_model_reading(set: CodeSet, sequence: Str) {
+  reading = set.read(sequence)
+  slips = set.codes.map(code => model.slips_to_a_start(code, sequence))
+  fewest = slips.min() else {
+    expect reading == :no_codes
+    return
+  }
+
+  nearest = List<Size>.filled_by(slips.size, id => id).filter(id => slips[id] == fewest)
+  if nearest.size > 1 {
+    expect reading == :ambiguous(ids: nearest, slips: fewest)
+    return
+  }
+
+  closest = match reading {
+    :found(only) | :beyond_radius(only) => only
+    :ambiguous(_, _) | :no_codes => panic("one code is closest")
+  }
+
+  expect (reading is :found(_)) == (fewest <= (set.radius() else 0))
+  expect closest.id == nearest[0] and closest.code == set.codes[closest.id]
+  expect closest.repairs.size == fewest
+  expect repaired(sequence[..closest.remainder_start], closest.repairs) == closest.code
+  expect (closest.remainder_start, closest.other_remainder_starts)
+    == model.ends(closest.code, sequence)
+}
