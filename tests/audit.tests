@@ -1,4 +1,5 @@
 import labels { CodeSet, EmptyCode, Pair }
+import ./checks { expect_model_audit }
 import ./model { Codes, spelled }
 
 fn radius(codes: List<Text>) -> Size? { CodeSet.new(codes).radius() }
@@ -30,21 +31,5 @@ test "an audit lists the model's pairs" (issued: Codes) {
   codes = issued.map(spelled)
   set = CodeSet.new(codes)
   expect set.codes == codes
-
-  var pairs = List<Pair>()
-  for first in 0..codes.size {
-    for second in first + 1..codes.size {
-      pairs.push(Pair { first, second, distance: model.distance(codes[first], codes[second]) })
-    }
-  }
-
-  pairs.sort_by(pair => pair.distance)
-  for limit in [0, 1, 3, 1 << 56] {
-    expect set.pairs_within(limit) == pairs.filter(pair => pair.distance <= limit)
-  }
-
-  expect set.closest_pairs() == pairs.filter(pair => pair.distance == pairs[0].distance)
-  if pairs.first() is some(closest) {
-    expect set.radius() == if closest.distance == 0 { none } else { (closest.distance - 1) / 2 }
-  }
+  expect_model_audit(set)
 }

@@ -1,6 +1,6 @@
 // Compares what the package returns with the model, for several files of tests.
 
-import labels { CodeSet, Repair }
+import labels { CodeSet, Pair, Repair }
 import ./model
 
 // Makes the repairs from last to first, so that their offsets stay right.
@@ -46,4 +46,25 @@ pub fn expect_model_reading(set: CodeSet, sequence: Str) {
   expect repaired(sequence[..closest.remainder_start], closest.repairs) == closest.code
   expect (closest.remainder_start, closest.other_remainder_starts)
     == model.ends(closest.code, sequence)
+}
+
+pub fn expect_model_audit(set: CodeSet) {
+  codes = set.codes
+  var pairs = List<Pair>()
+  for first in 0..codes.size {
+    for second in first + 1..codes.size {
+      pairs.push(Pair { first, second, distance: model.distance(codes[first], codes[second]) })
+    }
+  }
+
+  pairs.sort_by(pair => pair.distance)
+  spacing = pairs.first()?.distance else 0
+  for limit in [0, 1, 3, max(spacing - 1, 0), spacing + 1, 1 << 56] {
+    expect set.pairs_within(limit) == pairs.filter(pair => pair.distance <= limit)
+  }
+
+  expect set.closest_pairs() == pairs.filter(pair => pair.distance == spacing)
+  if not pairs.is_empty() {
+    expect set.radius() == if spacing == 0 { none } else { (spacing - 1) / 2 }
+  }
 }
