@@ -1,4 +1,5 @@
-import labels { CodeSet, Rules, Search }
+import labels { Cause, CodeSet, Rules, Search }
+import random
 import ./model { Codes, Constraints, spelled }
 
 fn dna(length: Size) -> Rules { Rules.new("ACGT", length, 3, labels.repeats("ACGT", 3)) }
@@ -47,6 +48,41 @@ test "rules that no long code can meet end in a shortfall" {
   expect outcome == :shortfall([], missing: 1, cause: :no_room)
 }
 
+// Returns the new codes, and the cause of any shortfall.
+fn checked_extension(
+  issued: [Text],
+  wanted: Constraints,
+  count: Size,
+  search: Search,
+) -> (List<Text>, Cause?) {
+  var codes = copy issued, set = CodeSet.new(issued)
+  rules = Rules.new(wanted.alphabet, wanted.length, wanted.distance, wanted.forbidden)
+  outcome: (List<Text>, Size, Cause?) = match set.extend(rules, count, search) {
+    :complete(added) => (added, 0, none)
+    :shortfall(added, missing, cause) => (added, missing, some(cause))
+  }
+
+  (added, missing, cause) = outcome
+  expect added.size + missing == count and (missing == 0) == (cause is none)
+  for code in added {
+    expect wanted.allow(code, codes)
+    codes.push(code)
+  }
+
+  expect set.codes == codes
+  expect set.radius() == CodeSet.new(codes).radius()
+  if cause is some(:no_room) { expect wanted.pack(codes, 1).is_empty() }
+
+  (added, cause)
+}
+
+// These spaces are so small that the usual search never gives up.
+fn expect_full_search(issued: [Text], wanted: Constraints, count: Size, seed: Int) {
+  (added, cause) = checked_extension(issued, wanted, count, Search { seed })
+  expect cause is not some(:gave_up)
+  expect added.size >= wanted.pack(issued, count).size
+}
+
 type Small = Int where 1 <= it <= 4
 type Count = Int where 0 <= it <= 30
 
@@ -59,25 +95,71 @@ test "new codes meet every constraint, and no room means no room" (
 ) {
   forbidden = runs.first_items(2).map(spelled)
   wanted = Constraints { alphabet: "abé", length: 4, distance, forbidden }
-  var codes = issued.first_items(3).map(spelled), set = CodeSet.new(codes)
-  rules = Rules.new(wanted.alphabet, wanted.length, wanted.distance, wanted.forbidden)
-  (added, missing) = match set.extend(rules, count, Search { seed }) {
-    :complete(added) => (added, 0)
-    :shortfall(added, missing, cause) => {
-      expect missing > 0 and cause == :no_room
-      expect not model.all_words("abé", 4).any(word => wanted.allow(word, set.codes))
-      (added, missing)
-    }
+  expect_full_search(issued.first_items(3).map(spelled), wanted, count, seed)
+}
+
+table Space | alphabet: Str | longest: Size {
+  one       | "a"           | 5
+  two       | "éa"          | 7
+  three     | "béa"         | 5
+  four      | "😀aéb"       | 4
+  seven     | "zé€a1b😀"    | 3
+}
+
+// Short runs and codes from the alphabet itself are the ones that get in the way.
+fn crowded(space: Space, edit rng: random.Rng) -> (List<Text>, Constraints) {
+  length = 1 + rng.below(space.longest)
+  var issued = List<Text>(), forbidden = List<Text>()
+  for _ in 0..rng.below(4) {
+    issued.push(some_word(space, 1 + rng.below(length + 2), edit rng))
   }
 
-  expect added.size + missing == count
-  for code in added {
-    expect wanted.allow(code, codes)
-    codes.push(code)
-  }
+  for _ in 0..rng.below(4) { forbidden.push(some_word(space, 1 + rng.below(3), edit rng)) }
 
-  expect set.codes == codes
-  expect set.radius() == CodeSet.new(codes).radius()
+  distance = 1 + rng.below(length)
+  (issued, Constraints { alphabet: space.alphabet, length, distance, forbidden })
+}
+
+fn some_word(space: Space, length: Size, edit rng: random.Rng) -> Text {
+  symbols = space.alphabet.char_list()
+  Text.from_chars(List.filled_by(length, _ => symbols[rng.below(symbols.size)]))
+}
+
+test "any alphabet and length give as many codes as packing in order would" (
+  space: Space,
+  count: Count,
+  seed: Int,
+) {
+  var rng = random.new(seed)
+  (issued, wanted) = crowded(space, edit rng)
+  expect_full_search(issued, wanted, count, seed)
+}
+
+test "a search with few refusals is right about its shortfall" (
+  space: Space,
+  max_refusals: Count,
+  seed: Int,
+) {
+  var rng = random.new(seed)
+  (issued, wanted) = crowded(space, edit rng)
+  (added, cause) = checked_extension(issued, wanted, 30, Search { seed, max_refusals })
+  words = model.all_words(wanted.alphabet, wanted.length)
+  if cause is some(:gave_up) {
+    expect max_refusals < 2 * words.size
+    expect not words.first_items(max_refusals / 2).any(word => wanted.allow(word, issued + added))
+  }
+}
+
+test "the one word that's allowed is found, wherever it comes in the order" {
+  (alphabet, length) = each(("a", 3), ("éa", 1), ("éa", 5), ("b😀a", 3), ("zé€a1b😀", 2))
+  words = model.all_words(alphabet, length)
+  for only in words {
+    others = words.filter(word => word != only)
+    var banned = CodeSet.new(), taken = CodeSet.new(others)
+    expect banned.extend(Rules.new(alphabet, length, 1, others), 2)
+      == :shortfall([only], 1, :no_room)
+    expect taken.extend(Rules.new(alphabet, length, 1), 2) == :shortfall([only], 1, :no_room)
+  }
 }
 
 test "a built set corrects any two slips" {

@@ -97,6 +97,16 @@ pub fn Constraints.allow(self, candidate: Str, codes: [Text]) -> Bool {
     and codes.all(code => distance(code, candidate) >= @distance)
 }
 
+// Goes through every word in order, and returns up to `count` that can join the codes in turn.
+pub fn Constraints.pack(self, codes: [Text], count: Size) -> List<Text> {
+  var added = List<Text>()
+  for word in all_words(@alphabet, @length) {
+    if added.size < count and @allow(word, codes) and @allow(word, added) { added.push(word) }
+  }
+
+  added
+}
+
 test "the edit distance is the number of slips that it takes" {
   slips = each(0..=2)
   for code in all_words("ab", 3) {
