@@ -9,6 +9,7 @@ pub data Pair { first: Size, second: Size, distance: Size }
 pub fn CodeSet.closest_pairs(self) -> List<Pair> {
   claim result.is_empty() == (@codes.size < 2)
   claim every closest in result { @lists_pairs(result, closest.distance) }
+  claim are_in_order(result)
   claim every a in result {
     every b in result { a.distance == b.distance }
   }
@@ -19,17 +20,24 @@ pub fn CodeSet.closest_pairs(self) -> List<Pair> {
 // Returns every pair that's at most this far apart, closest first and then in order of their ids.
 pub fn CodeSet.pairs_within(self, limit: Size) -> List<Pair> {
   claim @lists_pairs(result, limit)
+  claim are_in_order(result)
 
   var pairs = List<Pair>(), earlier = Index.new()
   for second, word in @index.words {
     invariant earlier.words == @index.words[..second]
     invariant every pair in pairs { @is_pair(pair, limit) }
     invariant every j in 0..second { @has_pairs_up_to(pairs, j, limit) }
+    invariant has_no_repeats(pairs) and every pair in pairs { pair.second < second }
 
     hits = earlier.search(word, :separation, limit, :all)
     for at, hit in hits {
       invariant every j in 0..second { @has_pairs_up_to(pairs, j, limit) }
       invariant every done in hits[..at] { has_pair(pairs, done.id, second) }
+      invariant has_no_repeats(pairs)
+      invariant every pair in pairs {
+        pair.second < second
+          or pair.second == second and every later in hits[at..] { later.id != pair.first }
+      }
 
       pairs.push(Pair { first: hit.id, second, distance: hit.slips })
     }
@@ -44,6 +52,26 @@ pub fn CodeSet.pairs_within(self, limit: Size) -> List<Pair> {
 pub spec fn CodeSet.lists_pairs(self, pairs: [Pair], limit: Int) -> Bool {
   (every pair in pairs { @is_pair(pair, limit) })
     and every second in 0..@codes.size { @has_pairs_up_to(pairs, second, limit) }
+}
+
+// The closest come first, and then the lowest ids. No two are about the same codes.
+pub spec fn are_in_order(pairs: [Pair]) -> Bool {
+  has_no_repeats(pairs) and every j in 0..pairs.size {
+    every i in 0..j { comes_before(pairs[i], pairs[j]) }
+  }
+}
+
+spec fn comes_before(a: Pair, b: Pair) -> Bool {
+  if a.distance != b.distance { return a.distance < b.distance }
+  if a.first != b.first { a.first < b.first } else { a.second < b.second }
+}
+
+spec fn has_no_repeats(pairs: [Pair]) -> Bool {
+  every j in 0..pairs.size {
+    every i in 0..j {
+      pairs[i].first != pairs[j].first or pairs[i].second != pairs[j].second
+    }
+  }
 }
 
 spec fn CodeSet.is_pair(self, pair: Pair, limit: Int) -> Bool {
