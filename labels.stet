@@ -12,6 +12,7 @@ import ./core/edits as lemmas { edits_to_start, separation, symbols }
 import ./core/index { Hit, Index }
 import ./core/rules as code_rules
 import ./core/slips { Table }
+import ./core/texts
 
 // Codes in the order that they were issued. A code's id is its position, and never changes.
 pub type CodeSet {

@@ -46,6 +46,10 @@ pub fn CodeSet.read(self, sequence: Str) -> Reading {
     :no_codes => @codes.is_empty()
   }
 
+  claim if result is :found(closest) | :beyond_radius(closest) {
+    closest.restores_its_code(sequence)
+  }
+
   if @codes.is_empty() { return :no_codes }
   hits = @nearest(sequence)
   Hit { id, slips } = hits[0]
@@ -67,6 +71,10 @@ pub fn CodeSet.read(self, sequence: Str) -> Reading {
   window = first_symbols(sequence, word.size + slips)
   proof lemmas.far_symbols_dont_matter(word, symbols(sequence), window.size, slips)
   aligned = alignment.align(word, window)
+  proof texts.text_is_its_symbols(@codes[id])
+  proof texts.text_is_its_symbols(sequence)
+  proof texts.encoding_joins(window, symbols(sequence)[window.size..])
+  prove window + symbols(sequence)[window.size..] == symbols(sequence)
   closest = Match {
     id,
     code: @codes[id],
@@ -141,6 +149,13 @@ pub spec fn CodeSet.is_only_match(self, closest: Match, sequence: Str) -> Bool {
     and every id in 0..@codes.size {
       id == closest.id or @slips_from(id, sequence) > closest.repairs.size
     }
+}
+
+// Making the repairs turns the sequence, up to the remainder, into the code.
+pub spec fn Match.restores_its_code(self, sequence: Str) -> Bool {
+  @remainder_start <= sequence.size
+    and alignment.after_repairs(sequence.bytes[..@remainder_start], @repairs, 0)
+      == some(@code.bytes)
 }
 
 // These are several codes, which take exactly this many slips, and all the others take more.

@@ -2,6 +2,7 @@
 
 import ./edits as lemmas { edits, edits_to_start }
 import ./slips { Table }
+import ./texts { bytes_of, encoded, offset }
 
 // One step from what was read to the code. `at` is a byte offset in the sequence as it was read.
 pub type Repair =
@@ -19,6 +20,27 @@ Repair is Shown {
   }
 }
 
+// The bytes from `from` on, after the repairs are made. It's none if a repair is out of order, or
+// names a symbol that isn't at its offset.
+pub spec fn after_repairs(seen: [u8], repairs: [Repair], from: Int) -> [u8]? {
+  decreases repairs.size
+
+  if not (0 <= from <= seen.size) { return none }
+  first = repairs.first() else return seen[from..]
+  (at, found, expected) = change(first)
+  if at < from or not appears_at(seen, found, at) { return none }
+  seen[from..at] + expected + try after_repairs(seen, repairs[1..], at + found.size)
+}
+
+// Where a repair is, the bytes that it takes out, and those that it puts in.
+spec fn change(repair: Repair) -> (Int, [u8], [u8]) {
+  match repair {
+    :replace(at, found, expected) => (at, bytes_of(found), bytes_of(expected))
+    :remove(at, found) => (at, bytes_of(found), [])
+    :insert(at, expected) => (at, [], bytes_of(expected))
+  }
+}
+
 // The repairs lead to `end`, and as few would lead to each of `other_ends`. Those are byte offsets.
 pub data Alignment { repairs: List<Repair>, end: Size, other_ends: List<Size> }
 
@@ -26,6 +48,8 @@ pub data Alignment { repairs: List<Repair>, end: Size, other_ends: List<Size> }
 // earlier of two. So a wrong last symbol is taken to be replaced, and not lost.
 pub fn align(code: [Char], sequence: [Char]) -> Alignment {
   claim result.repairs.size == edits_to_start(code, sequence)
+  claim result.end <= encoded(sequence).size
+  claim after_repairs(encoded(sequence)[..result.end], result.repairs, 0) == some(encoded(code))
 
   table = Table.of(code, sequence)
   fewest = table.score(:reading)
@@ -38,6 +62,8 @@ pub fn align(code: [Char], sequence: [Char]) -> Alignment {
   }
 
   best = ends.min_by(end => (end - code.size).abs()) else panic("the score is one of the cells")
+  proof texts.encoding_joins(sequence[..best], sequence[best..])
+  prove sequence[..best] + sequence[best..] == sequence
   Alignment {
     repairs: trace_repairs(table, code, sequence[..best]),
     end: byte_size(sequence[..best]),
@@ -49,13 +75,23 @@ pub fn align(code: [Char], sequence: [Char]) -> Alignment {
 fn trace_repairs(table: Table, code: [Char], seen: [Char]) -> List<Repair> {
   proved require table.word == code and seen.is_prefix_of(table.query)
   claim result.size == edits(code, seen)
+  claim after_repairs(encoded(seen), result, 0) == some(encoded(code))
 
   var repairs = List<Repair>(), i = code.size, j = seen.size, at = byte_size(seen)
   while i > 0 or j > 0 {
-    invariant 0 <= i <= code.size and 0 <= j <= seen.size and at == byte_size(seen[..j])
+    invariant 0 <= i <= code.size and 0 <= j <= seen.size and at == offset(seen, j)
     invariant repairs.size + edits(code[..i], seen[..j]) == edits(code, seen)
+    invariant after_repairs(encoded(seen), repairs.reversed(), at) == some(encoded(code[i..]))
     decreases i + j
 
+    spec done = repairs.reversed()
+    proof if i > 0 { texts.first_symbol_is_first(code[i - 1..]) }
+    proof if j > 0 { texts.symbol_is_at_its_offset(seen, j - 1) }
+    proof if j > 0 {
+      a_good_symbol_is_kept(encoded(seen), done, offset(seen, j - 1), at)
+    }
+
+    prove every next: Repair { (repairs + [next]).reversed() == [next] + done }
     slips = table.cell(i, j)
     if i > 0 and j > 0 and slips == table.cell(i - 1, j - 1) + Int(code[i - 1] != seen[j - 1]) {
       (i, j) = (i - 1, j - 1)
@@ -77,4 +113,15 @@ fn trace_repairs(table: Table, code: [Char], seen: [Char]) -> List<Repair> {
   repairs
 }
 
-fn byte_size(symbols: [Char]) -> Size { symbols.sum(symbol => symbol.utf8_size()) }
+proof fn a_good_symbol_is_kept(seen: [u8], repairs: [Repair], from: Int, to: Int) {
+  require 0 <= from <= to
+  claim if after_repairs(seen, repairs, to) is some(rest) {
+    after_repairs(seen, repairs, from) == some(seen[from..to] + rest)
+  }
+}
+
+fn byte_size(symbols: [Char]) -> Size {
+  claim result == encoded(symbols).size
+
+  symbols.sum(symbol => symbol.utf8_size())
+}
