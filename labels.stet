@@ -3,12 +3,12 @@
 
 pub module
 
-part audit, extension, reading
+part audit, extension, reading, proofs/reading
 
 import random
 import ./core/alignment
 import ./core/candidates
-import ./core/edits as lemmas { edits_to_start, separation, symbols }
+import ./core/edits as lemmas { edits, edits_to_start, separation, symbols }
 import ./core/index { Hit, Index }
 import ./core/rules as code_rules
 import ./core/slips { Table }

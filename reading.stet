@@ -47,7 +47,7 @@ pub fn CodeSet.read(self, sequence: Str) -> Reading {
   }
 
   claim if result is :found(closest) | :beyond_radius(closest) {
-    closest.restores_its_code(sequence)
+    closest.restores_its_code(sequence) and closest.has_every_end(sequence)
   }
 
   if @codes.is_empty() { return :no_codes }
@@ -73,8 +73,7 @@ pub fn CodeSet.read(self, sequence: Str) -> Reading {
   aligned = alignment.align(word, window)
   proof texts.text_is_its_symbols(@codes[id])
   proof texts.text_is_its_symbols(sequence)
-  proof texts.encoding_joins(window, symbols(sequence)[window.size..])
-  prove window + symbols(sequence)[window.size..] == symbols(sequence)
+  proof texts.a_start_is_encoded_first(symbols(sequence), window.size)
   closest = Match {
     id,
     code: @codes[id],
@@ -83,6 +82,7 @@ pub fn CodeSet.read(self, sequence: Str) -> Reading {
     other_remainder_starts: aligned.other_ends,
   }
 
+  proof ends_hold_past_the_window(closest, sequence, window)
   if slips <= (@radius() else 0) { :found(closest) } else { :beyond_radius(closest) }
 }
 
@@ -156,6 +156,29 @@ pub spec fn Match.restores_its_code(self, sequence: Str) -> Bool {
   @remainder_start <= sequence.size
     and alignment.after_repairs(sequence.bytes[..@remainder_start], @repairs, 0)
       == some(@code.bytes)
+}
+
+// The remainder starts are exactly the places where the code can end with so few repairs. The one
+// that's given is preferred to the others, which are in order.
+pub spec fn Match.has_every_end(self, sequence: Str) -> Bool {
+  others = @other_remainder_starts
+  @can_end_at(@remainder_start, sequence)
+    and (every at in 0..=sequence.size {
+      not @can_end_at(at, sequence) or at == @remainder_start or others.has(at)
+    })
+    and (every at in others {
+      @can_end_at(at, sequence)
+        and alignment.is_preferred(
+          symbols(sequence[..@remainder_start]).size,
+          symbols(sequence[..at]).size,
+          symbols(@code).size,
+        )
+    })
+    and every i in 1..others.size { others[i - 1] < others[i] }
+}
+
+spec fn Match.can_end_at(self, at: Int, sequence: Str) -> Bool {
+  sequence.is_boundary(at) and edits(symbols(@code), symbols(sequence[..at])) == @repairs.size
 }
 
 // These are several codes, which take exactly this many slips, and all the others take more.

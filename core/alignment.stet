@@ -1,8 +1,10 @@
 // Lines a code up with the start of a sequence, to find where it ends and what happened to it.
 
+part proofs/alignment
+
 import ./edits as lemmas { edits, edits_to_start }
 import ./slips { Table }
-import ./texts { bytes_of, encoded, offset }
+import ./texts { bytes_of, count_within, encoded, offset }
 
 // One step from what was read to the code. `at` is a byte offset in the sequence as it was read.
 pub type Repair =
@@ -44,12 +46,40 @@ spec fn change(repair: Repair) -> (Int, [u8], [u8]) {
 // The repairs lead to `end`, and as few would lead to each of `other_ends`. Those are byte offsets.
 pub data Alignment { repairs: List<Repair>, end: Size, other_ends: List<Size> }
 
+// These are all the best ends. The first is preferred to the others, which are in order.
+pub spec fn are_best_ends(code: [Char], sequence: [Char], end: Int, others: [Size]) -> Bool {
+  is_best_end(code, sequence, end)
+    and (every other in others {
+      is_best_end(code, sequence, other)
+        and is_preferred(count_within(sequence, end), count_within(sequence, other), code.size)
+    })
+    and (every i in 1..others.size { others[i - 1] < others[i] })
+    and every count in 0..=sequence.size {
+      edits(code, sequence[..count]) != edits_to_start(code, sequence)
+        or end == offset(sequence, count)
+        or others.has(offset(sequence, count))
+    }
+}
+
+// This byte offset ends a start of the sequence that's as close to the code as any.
+pub spec fn is_best_end(code: [Char], sequence: [Char], at: Int) -> Bool {
+  count = count_within(sequence, at)
+  offset(sequence, count) == at and edits(code, sequence[..count]) == edits_to_start(code, sequence)
+}
+
+// The first end is nearer the code's length, or it's as near and earlier. All three count symbols.
+pub spec fn is_preferred(end: Int, other: Int, length: Int) -> Bool {
+  (gap, other_gap) = (max(end - length, length - end), max(other - length, length - other))
+  gap < other_gap or gap == other_gap and end < other
+}
+
 // Of the ends that take the fewest repairs, this picks the nearest to the code's length, and the
 // earlier of two. So a wrong last symbol is taken to be replaced, and not lost.
 pub fn align(code: [Char], sequence: [Char]) -> Alignment {
   claim result.repairs.size == edits_to_start(code, sequence)
   claim result.end <= encoded(sequence).size
   claim after_repairs(encoded(sequence)[..result.end], result.repairs, 0) == some(encoded(code))
+  claim are_best_ends(code, sequence, result.end, result.other_ends)
 
   table = Table.of(code, sequence)
   fewest = table.score(:reading)
@@ -57,17 +87,25 @@ pub fn align(code: [Char], sequence: [Char]) -> Alignment {
   var ends = List<Size>()
   for end in 0..sequence.size + 1 {
     invariant end <= witness or not ends.is_empty()
+    invariant every tied in ends { tied < end and edits(code, sequence[..tied]) == fewest }
+    invariant every count in 0..end { edits(code, sequence[..count]) != fewest or ends.has(count) }
+    invariant every j in 0..ends.size {
+      every i in 0..j { ends[i] < ends[j] }
+    }
 
     if table.cell(code.size, end) == fewest { ends.push(end) }
   }
 
   best = ends.min_by(end => (end - code.size).abs()) else panic("the score is one of the cells")
-  proof texts.encoding_joins(sequence[..best], sequence[best..])
-  prove sequence[..best] + sequence[best..] == sequence
+  others = ends.filter(end => end != best)
+  other_ends = others.map(end => byte_size(sequence[..end]))
+  prove every end in ends { end == best or others.has(end) }
+  proof ends_hold_in_bytes(code, sequence, best, others, other_ends)
+  proof texts.a_start_is_encoded_first(sequence, best)
   Alignment {
     repairs: trace_repairs(table, code, sequence[..best]),
     end: byte_size(sequence[..best]),
-    other_ends: ends.filter(end => end != best).map(end => byte_size(sequence[..end])),
+    other_ends,
   }
 }
 
@@ -111,13 +149,6 @@ fn trace_repairs(table: Table, code: [Char], seen: [Char]) -> List<Repair> {
 
   repairs.reverse()
   repairs
-}
-
-proof fn a_good_symbol_is_kept(seen: [u8], repairs: [Repair], from: Int, to: Int) {
-  require 0 <= from <= to
-  claim if after_repairs(seen, repairs, to) is some(rest) {
-    after_repairs(seen, repairs, from) == some(seen[from..to] + rest)
-  }
 }
 
 fn byte_size(symbols: [Char]) -> Size {

@@ -26,6 +26,14 @@ pub proof fn encoding_joins(a: [Char], b: [Char]) {
   if b.size > 0 { encoding_joins(a, b[..b.size - 1]) }
 }
 
+pub proof fn a_start_is_encoded_first(word: [Char], count: Int) {
+  require 0 <= count <= word.size
+  claim encoded(word[..count]).is_prefix_of(encoded(word))
+
+  encoding_joins(word[..count], word[count..])
+  prove word[..count] + word[count..] == word
+}
+
 pub proof fn first_symbol_is_first(word: [Char]) {
   require word.size > 0
   claim encoded(word) == bytes_of(word[0]) + encoded(word[1..])
@@ -72,6 +80,35 @@ pub spec fn offset(word: [Char], count: Int) -> Int {
   encoded(word[..count]).size
 }
 
+// The most symbols that fit in this many bytes.
+pub spec fn count_within(word: [Char], bytes: Int) -> Int {
+  claim 0 <= result <= word.size
+  decreases word.size
+
+  if word.size == 0 or encoded(word).size <= bytes { return word.size }
+  count_within(word[..word.size - 1], bytes)
+}
+
+pub proof fn offsets_rise(word: [Char], low: Int, high: Int) {
+  require 0 <= low < high <= word.size
+  claim offset(word, low) < offset(word, high)
+
+  encoding_joins(word[..low], word[low..high])
+  prove word[..low] + word[low..high] == word[..high]
+}
+
+pub proof fn an_offset_gives_its_count(word: [Char], count: Int) {
+  require 0 <= count <= word.size
+  claim count_within(word, offset(word, count)) == count
+  decreases word.size
+
+  if count < word.size {
+    offsets_rise(word, count, word.size)
+    an_offset_gives_its_count(word[..word.size - 1], count)
+    prove word[..word.size - 1][..count] == word[..count]
+  }
+}
+
 pub proof fn symbol_is_at_its_offset(word: [Char], at: Int) {
   require 0 <= at < word.size
   claim offset(word, at + 1) == offset(word, at) + bytes_of(word[at]).size <= encoded(word).size
@@ -79,4 +116,30 @@ pub proof fn symbol_is_at_its_offset(word: [Char], at: Int) {
 
   encoding_joins(word[..at + 1], word[at + 1..])
   prove word[..at + 1] + word[at + 1..] == word
+}
+
+pub proof fn cut_after_symbols(text: Str, count: Int) {
+  require 0 <= count <= symbols(text).size
+
+  spec at = offset(symbols(text), count)
+  claim text.is_boundary(at) and symbols(text[..at]) == symbols(text)[..count]
+
+  word = symbols(text)
+  text_is_its_symbols(text)
+  encoding_joins(word[..count], word[count..])
+  prove word[..count] + word[count..] == word
+  encoding_is_valid(word[count..])
+  if count < word.size { utf8_rest(encoded(word[count..])) }
+  symbols_are_as_encoded(text[..at], word[..count])
+}
+
+pub proof fn cut_at_boundary(text: Str, at: Int) {
+  require text.is_boundary(at)
+  claim symbols(text[..at]).is_prefix_of(symbols(text))
+  claim offset(symbols(text), symbols(text[..at]).size) == at
+
+  text_is_its_symbols(text[..at])
+  text_is_its_symbols(text[at..])
+  encoding_joins(symbols(text[..at]), symbols(text[at..]))
+  symbols_are_as_encoded(text, symbols(text[..at]) + symbols(text[at..]))
 }
