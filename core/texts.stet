@@ -56,12 +56,19 @@ pub proof fn encoding_is_valid(word: [Char]) {
 
 proof fn symbols_are_code_points(text: Str) { claim code_points(symbols(text)) == utf8_chars(text) }
 
+pub proof fn symbols_decide_the_bytes(text: Str, word: [Char]) {
+  require utf8_chars(text) == code_points(word)
+  claim text.bytes == encoded(word)
+
+  encoding_is_valid(word)
+  utf8_back(encoded(word), text)
+}
+
 pub proof fn text_is_its_symbols(text: Str) {
   claim encoded(symbols(text)) == text.bytes
 
   symbols_are_code_points(text)
-  encoding_is_valid(symbols(text))
-  utf8_back(encoded(symbols(text)), text)
+  symbols_decide_the_bytes(text, symbols(text))
 }
 
 pub proof fn symbols_are_as_encoded(text: Str, word: [Char]) {
