@@ -60,6 +60,8 @@ pub fn CodeSet.extend(
       @codes == old @codes + added and missing == count - added.size > 0
   }
 
+  claim if result is :shortfall(_, _, why) { is_true_cause(why, rules, @codes, search) }
+
   before = copy self
   var cause = @fill(rules, count, search, random_tries: random_share(rules, search.max_refusals))
   if cause is not none {
@@ -78,7 +80,9 @@ pub fn CodeSet.extend(
 // Draws random candidates until `random_tries` of them have been refused. A sweep then finds the
 // gaps that are left, or shows that there are none.
 fn CodeSet.fill(edit self, rules: Rules, count: Size, search: Search, random_tries: Int) -> Cause? {
+  proved require 0 <= random_tries <= min(word_count(rules), search.max_refusals / 2 + 1)
   claim is_extension(rules, old @codes, @codes)
+  claim if result is some(why) { is_true_cause(why, rules, @codes, search) }
   claim @codes.size <= old @codes.size + count
   claim (result is none) == (@codes.size == old @codes.size + count)
 
@@ -87,8 +91,14 @@ fn CodeSet.fill(edit self, rules: Rules, count: Size, search: Search, random_tri
   var missing = count, refusals = 0
   while missing > 0 {
     invariant @codes.size + missing == old @codes.size + count
+    invariant sweep.suits(rules) and 0 <= sweep.passed(rules) <= word_count(rules)
+    invariant refusals <= random_tries + sweep.passed(rules)
+    invariant is_full_up_to(rules, @codes, sweep.passed(rules))
     decreases missing + search.max_refusals + 1 - refusals
 
+    spec earlier = @codes
+    spec from = sweep.passed(rules)
+    proof every_code_has_a_place(rules)
     if refusals > search.max_refusals { return :gave_up }
     candidate = if refusals < random_tries {
       candidates.draw(rules, edit rng)
@@ -97,10 +107,13 @@ fn CodeSet.fill(edit self, rules: Rules, count: Size, search: Search, random_tri
     }
 
     @add(rules, candidate) catch _ {
+      proof a_tried_stretch_is_full(rules, earlier, @codes, candidate, from, sweep.passed(rules))
       refusals += 1
       continue
     }
 
+    proof a_code_cant_join_twice(rules, earlier, candidate)
+    proof a_tried_stretch_is_full(rules, earlier, @codes, candidate, from, sweep.passed(rules))
     missing -= 1
   }
 
@@ -110,6 +123,8 @@ fn CodeSet.fill(edit self, rules: Rules, count: Size, search: Search, random_tri
 // Returns how many refusals to spend on random candidates. If there are few enough words, that
 // leaves the sweep enough to finish.
 fn random_share(rules: Rules, max_refusals: Size) -> Int {
+  claim 0 <= result <= min(word_count(rules), max_refusals / 2 + 1)
+
   half = max_refusals / 2 + 1
   words = rules.alphabet.size.checked_pow(rules.length) else return half
   min(words.ceil_div(4), half)
@@ -125,4 +140,21 @@ pub spec fn may_join(rules: Rules, code: Str, others: [Text]) -> Bool {
 pub spec fn is_extension(rules: Rules, before: [Text], after: [Text]) -> Bool {
   before.is_prefix_of(after)
     and every id in before.size..after.size { may_join(rules, after[id], after[..id]) }
+}
+
+// A search can't fall short without having looked. It only gives up if there are more words than
+// half its limit, and then not while any of the first that many could join.
+pub spec fn is_true_cause(cause: Cause, rules: Rules, codes: [Text], search: Search) -> Bool {
+  match cause {
+    :no_room => every code: Text { not may_join(rules, code, codes) }
+    :gave_up => search.max_refusals < 2 * word_count(rules)
+      and is_full_up_to(rules, codes, search.max_refusals / 2)
+  }
+}
+
+// None of the first `count` words, in the alphabet's order, could join these codes.
+pub spec fn is_full_up_to(rules: Rules, codes: [Text], count: Int) -> Bool {
+  every code: Text {
+    not may_join(rules, code, codes) or place(rules, code) >= count
+  }
 }

@@ -3,13 +3,14 @@
 
 pub module
 
-part audit, extension, reading, proofs/reading
+part audit, extension, reading, proofs/extension, proofs/reading
 
 import random
 import ./core/alignment
 import ./core/candidates
 import ./core/edits as lemmas { edits, edits_to_start, separation, symbols }
 import ./core/index { Hit, Index }
+import ./core/order { place, word_count }
 import ./core/rules as code_rules
 import ./core/slips { Table }
 import ./core/texts

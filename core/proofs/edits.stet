@@ -11,6 +11,13 @@ pub proof fn edits_are_symmetric(a: [Char], b: [Char]) {
   }
 }
 
+pub proof fn a_word_is_no_edits_from_itself(word: [Char]) {
+  claim edits(word, word) == 0
+  decreases word.size
+
+  if word.size > 0 { a_word_is_no_edits_from_itself(word[..word.size - 1]) }
+}
+
 // The triangle inequality.
 pub proof fn no_detour_is_shorter(a: [Char], via: [Char], b: [Char]) {
   claim edits(a, b) <= edits(a, via) + edits(via, b)
