@@ -3,6 +3,10 @@
 
 pub module
 
+must not panic
+must terminate
+must be proved
+
 part audit, extension, reading, proofs/extension, proofs/reading
 
 import random

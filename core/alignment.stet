@@ -1,5 +1,8 @@
 // Lines a code up with the start of a sequence, to find where it ends and what happened to it.
 
+// labels.stet asks this too, but `stet add` only rules out this file's guards if it's said here.
+must not panic
+
 part proofs/alignment
 
 import ./edits as lemmas { edits, edits_to_start }

@@ -3,6 +3,9 @@
 // A candidate stops short where forbidden runs leave it no way on. It's still proposed, and
 // refused, so that dead ends count against the caller's limit like any other failed try.
 
+// labels.stet asks this too, but `stet add` only rules out this file's guards if it's said here.
+must not panic
+
 part proofs/candidates
 
 import random

@@ -115,10 +115,11 @@ pub fn Table.follow(edit self, word: [Char], measure: Measure, limit: Int) -> Si
   claim result == measured(measure, @word, @query)
   claim result > limit or @word == word
 
-  while @depth < word.size and @score(measure) <= limit {
-    decreases word.size - @depth
+  for at in @depth..word.size {
+    invariant @word == word[..at] and @query == old @query
 
-    @push(word[@depth])
+    if @score(measure) > limit { break }
+    @push(word[at])
   }
 
   @score(measure)
@@ -126,7 +127,7 @@ pub fn Table.follow(edit self, word: [Char], measure: Measure, limit: Int) -> Si
 
 fn fill_row(above: Row, symbol: Char, query: [Char], edit row: Row, word: ProofOnly<List<Char>>) {
   require above.cells.size == query.size + 1, row.cells.size == query.size + 1
-  proved require above.describes(word, query)
+  proved require above.describes(word, query) and word.size < 1 << 56
   claim row.describes(word + [symbol], query)
 
   spec longer = word + [symbol]
