@@ -15,6 +15,7 @@ pub fn repeats(alphabet: Str, times: Size) -> List<Text> {
 pub fn CodeSet.add(edit self, rules: Rules, candidate: Str) fails Refusal {
   claim succeeds == may_join(rules, candidate, old @codes)
   claim if succeeds { @codes == old @codes + [candidate] } else { identical(self, old self) }
+  claim if fails Refusal(why) { is_true_refusal(why, rules, candidate, @codes) }
 
   code_rules.check_spelling(rules, candidate)
   if @index.search(candidate.char_list(), :separation, rules.distance - 1, :first) is [near] {
@@ -134,6 +135,12 @@ fn random_share(rules: Rules, max_refusals: Size) -> Int {
 pub spec fn may_join(rules: Rules, code: Str, others: [Text]) -> Bool {
   code_rules.is_well_spelled(rules, code)
     and every other in others { apart(other, code) >= rules.distance }
+}
+
+// The candidate really has this fault.
+pub spec fn is_true_refusal(why: Refusal, rules: Rules, candidate: Str, codes: [Text]) -> Bool {
+  :too_close(id, slips) = why else return code_rules.is_misspelling(why, rules, candidate)
+  id < codes.size and slips == apart(codes[id], candidate) < rules.distance
 }
 
 // The old codes are as they were, and each new one could join all those before it.

@@ -57,10 +57,18 @@ pub fn Rules.new(alphabet: Str, length: Int, distance: Int, forbidden: [Text] = 
       and result.forbidden == forbidden
   }
 
+  claim succeeds
+    == (not alphabet.is_empty()
+      and (every symbol in symbols(alphabet) { symbols(alphabet).count_of(symbol) == 1 })
+      and 1 <= distance <= length <= 1 << 56
+      and every run in forbidden { not run.is_empty() })
+
   letters = alphabet.char_list()
   if letters.is_empty() { fail :empty_alphabet }
   var seen = Set<Char>()
-  for symbol in letters {
+  for at, symbol in letters {
+    invariant every other: Char { letters[..at].count_of(other) == Int(seen.has(other)) }
+
     if seen.has(symbol) { fail :repeated_symbol(symbol) }
     seen.add(symbol)
   }
@@ -77,9 +85,20 @@ pub spec fn is_well_spelled(rules: Rules, code: Str) -> Bool {
     and every run in rules.forbidden { not code.contains(run) }
 }
 
+// The code really has this fault.
+pub spec fn is_misspelling(why: Refusal, rules: Rules, code: Str) -> Bool {
+  match why {
+    :wrong_length(length) => length == symbols(code).size and length != rules.length
+    :unknown_symbol(symbol) => symbols(code).has(symbol) and not rules.alphabet.has(symbol)
+    :forbidden_run(run) => rules.forbidden.has(run) and code.contains(run)
+    :too_close(_, _) => false
+  }
+}
+
 // Checks all that doesn't depend on the other codes.
 pub fn check_spelling(rules: Rules, code: Str) fails Refusal {
   claim succeeds == is_well_spelled(rules, code)
+  claim if fails Refusal(why) { is_misspelling(why, rules, code) }
 
   word = code.char_list()
   if word.size != rules.length { fail :wrong_length(word.size) }
