@@ -1,8 +1,8 @@
-// The package's main promise, in terms of the slips themselves and not of a formula for distance.
+// The package's main promises, in terms of the slips themselves and not of a formula for distance.
 // This file is only here for its proofs, and users can't import it.
 
 import ./core/edits as lemmas { edits, symbols }
-import ./labels { CodeSet }
+import ./labels { CodeSet, Rules, distance }
 
 pub type Slip = replaced(at: Size, by: Char) | added(at: Size, extra: Char) | lost(at: Size)
 
@@ -21,16 +21,100 @@ spec fn damaged(word: [Char], slips: [Slip]) -> [Char] {
   after_slip(damaged(word, slips[..slips.size - 1]), last)
 }
 
+spec fn turn_into_a_start(slips: [Slip], code: Str, text: Str) -> Bool {
+  damaged(symbols(code), slips).is_prefix_of(symbols(text))
+}
+
 // Take any code of any set, make no more slips than the radius, and put anything after it.
 pub proof fn damage_is_corrected(set: CodeSet, id: Size, slips: [Slip], sequence: Str) {
   require id < set.codes.size
   require set.radius() is some(radius) and slips.size <= radius
-  require damaged(symbols(set.codes[id]), slips).is_prefix_of(symbols(sequence))
+  require turn_into_a_start(slips, set.codes[id], sequence)
   claim set.read(sequence) is :found(closest) and closest.id == id and closest.code == set.codes[id]
 
-  code = symbols(set.codes[id])
-  each_slip_is_one_edit(code, slips)
-  lemmas.less_sequence_is_no_closer(code, symbols(sequence), damaged(code, slips).size)
+  slips_cover_the_edits(slips, set.codes[id], sequence)
+}
+
+// Whichever code a sequence came from, it took at least as many slips as the read has repairs.
+pub proof fn no_fewer_repairs_would_do(set: CodeSet, id: Size, slips: [Slip], sequence: Str) {
+  require id < set.codes.size, turn_into_a_start(slips, set.codes[id], sequence)
+  claim match set.read(sequence) {
+    :found(closest) | :beyond_radius(closest) => closest.repairs.size <= slips.size
+    :ambiguous(_, fewest) => fewest <= slips.size
+    :no_codes => false
+  }
+
+  slips_cover_the_edits(slips, set.codes[id], sequence)
+}
+
+// No fewer slips than the distance turn either text into a start of the other.
+pub proof fn distance_is_never_too_high(a: Str, b: Str, slips: [Slip]) {
+  require turn_into_a_start(slips, a, b)
+  claim distance(a, b) == distance(b, a) <= slips.size
+
+  slips_cover_the_edits(slips, a, b)
+}
+
+// And that many are enough.
+pub proof fn distance_is_never_too_low(a: Str, b: Str) {
+  spec forward = way_to_a_start(a, b)
+  spec backward = way_to_a_start(b, a)
+  claim turn_into_a_start(forward, a, b) and turn_into_a_start(backward, b, a)
+  claim distance(a, b) == min(forward.size, backward.size)
+
+  the_way_arrives(symbols(a), symbols(b)[..lemmas.best_end(symbols(a), symbols(b))], [])
+  the_way_arrives(symbols(b), symbols(a)[..lemmas.best_end(symbols(b), symbols(a))], [])
+}
+
+// To correct n slips, it's enough to build a set at a distance of 2n + 1.
+pub proof fn distance_buys_its_radius(set: CodeSet, rules: Rules, slips: Size) {
+  require not set.codes.is_empty(), labels.is_extension(rules, [], set.codes)
+  require rules.distance >= 2 * slips + 1
+  claim set.radius() is some(radius) and radius >= slips
+}
+
+proof fn slips_cover_the_edits(slips: [Slip], code: Str, text: Str) {
+  require turn_into_a_start(slips, code, text)
+  claim lemmas.edits_to_start(symbols(code), symbols(text)) <= slips.size
+
+  each_slip_is_one_edit(symbols(code), slips)
+  lemmas.less_sequence_is_no_closer(
+    symbols(code),
+    symbols(text),
+    damaged(symbols(code), slips).size,
+  )
+}
+
+spec fn way_to_a_start(code: Str, text: Str) -> [Slip] {
+  way(symbols(code), symbols(text)[..lemmas.best_end(symbols(code), symbols(text))])
+}
+
+// Slips that turn a into b, from left to right.
+spec fn way(a: [Char], b: [Char]) -> [Slip] {
+  require b.size <= 1 << 56
+  claim result.size == edits(a, b)
+  decreases a.size + b.size
+
+  if a.size == 0 and b.size == 0 { return [] }
+  (i, j) = (a.size - 1, b.size - 1)
+  if i >= 0 and edits(a, b) == edits(a[..i], b) + 1 { return way(a[..i], b) + [:lost(b.size)] }
+  if edits(a, b) == edits(a, b[..j]) + 1 { return way(a, b[..j]) + [:added(j, b[j])] }
+  if a[i] == b[j] { way(a[..i], b[..j]) } else { way(a[..i], b[..j]) + [:replaced(j, b[j])] }
+}
+
+proof fn the_way_arrives(a: [Char], b: [Char], rest: [Char]) {
+  require b.size <= 1 << 56
+  claim damaged(a + rest, way(a, b)) == b + rest
+  decreases a.size + b.size
+
+  (i, j) = (a.size - 1, b.size - 1)
+  if i >= 0 {
+    prove a + rest == a[..i] + ([a[i]] + rest)
+    the_way_arrives(a[..i], b, [a[i]] + rest)
+  }
+
+  if j >= 0 { the_way_arrives(a, b[..j], rest) }
+  if i >= 0 and j >= 0 { the_way_arrives(a[..i], b[..j], [a[i]] + rest) }
 }
 
 proof fn each_slip_is_one_edit(word: [Char], slips: [Slip]) {
