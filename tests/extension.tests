@@ -22,6 +22,22 @@ fn seeded(seed: Int) -> List<Text> {
 
 expect seeded(1) == seeded(1) and seeded(1) != seeded(2)
 
+test "a set that's saved and loaded goes on as it would have" (seed: Int) {
+  var set = CodeSet.new()
+  _ = set.extend(dna(8), 5, Search { seed })
+  var loaded = CodeSet.new(set.codes)
+  expect loaded.extend(dna(8), 5, Search { seed }) == set.extend(dna(8), 5, Search { seed })
+}
+
+test "forbidding the repeats bans exactly the words with that many in a row" {
+  times = each(1..=5)
+  var set = CodeSet.new()
+  _ = set.extend(Rules.new("aé😀", 4, 1, labels.repeats("aé😀", times)), 100)
+  allowed = model.all_words("aé😀", 4)
+    .filter(word => word.char_list().chunks_by(symbol => symbol).all(run => run.size < times))
+  expect set.codes.sorted() == allowed.sorted()
+}
+
 test "a shortfall says how many codes are missing, and that no more fit" {
   var set = CodeSet.new(["AAA"])
   expect set.extend(Rules.new("AB", 3, 3), 5) == :shortfall(["BBB"], missing: 4, cause: :no_room)
@@ -33,6 +49,9 @@ test "a request that random codes can't fill is packed in order" {
   var set = CodeSet.new()
   expect set.extend(Rules.new("ACGT", 6, 3), 36) is :complete(_)
   expect set.codes[0] == "AAAAAA" and set.codes.is_sorted() and set.radius() == 1
+
+  var reseeded = CodeSet.new()
+  expect reseeded.extend(Rules.new("ACGT", 6, 3), 36, Search { seed: 7 }) == :complete(set.codes)
 }
 
 test "a search that gives up doesn't say that there's no room" {
