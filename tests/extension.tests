@@ -154,6 +154,19 @@ test "any alphabet and length give as many codes as packing in order would" (
   expect_full_search(issued, wanted, count, seed)
 }
 
+// Random codes sometimes fit better than packed ones, and then those are the ones to keep.
+test "asking for more codes never gives fewer" (space: Space, seed: Int) {
+  var rng = random.new(seed), most = 0
+  (issued, wanted) = crowded(space, edit rng)
+  rules = Rules.new(wanted.alphabet, wanted.length, wanted.distance, wanted.forbidden)
+  for count in 1..=30 {
+    var set = CodeSet.new(issued)
+    _ = set.extend(rules, count, Search { seed })
+    expect set.codes.size >= most
+    most = set.codes.size
+  }
+}
+
 test "a search with few refusals is right about its shortfall" (
   space: Space,
   max_refusals: Count,
