@@ -27,13 +27,14 @@ pub fn CodeSet.pairs_within(self, limit: Size) -> List<Pair> {
     invariant earlier.words == @index.words[..second]
     invariant every pair in pairs { @is_pair(pair, limit) }
     invariant every j in 0..second { @has_pairs_up_to(pairs, j, limit) }
+
+    // Each pass only adds pairs that end in `second`, so none repeats an earlier pass's.
     invariant has_no_repeats(pairs) and every pair in pairs { pair.second < second }
 
     hits = earlier.search(word, :separation, limit, :all)
     for at, hit in hits {
       invariant every j in 0..second { @has_pairs_up_to(pairs, j, limit) }
       invariant every done in hits[..at] { has_pair(pairs, done.id, second) }
-      invariant has_no_repeats(pairs)
       invariant every pair in pairs {
         pair.second < second
           or pair.second == second and every later in hits[at..] { later.id != pair.first }

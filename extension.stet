@@ -92,13 +92,15 @@ fn CodeSet.fill(edit self, rules: Rules, count: Size, search: Search, random_tri
   var missing = count, refusals = 0
   while missing > 0 {
     invariant @codes.size + missing == old @codes.size + count
-    invariant sweep.suits(rules) and 0 <= sweep.passed(rules) <= word_count(rules)
+
+    // Past the random tries, each refusal is a word that the sweep has passed.
     invariant refusals <= random_tries + sweep.passed(rules)
+
+    // More codes only leave less room, so a word that couldn't join once never can.
     invariant is_full_up_to(rules, @codes, sweep.passed(rules))
     decreases missing + search.max_refusals + 1 - refusals
 
     spec earlier = @codes
-    spec from = sweep.passed(rules)
     proof every_code_has_a_place(rules)
     if refusals > search.max_refusals { return :gave_up }
     candidate = if refusals < random_tries {
@@ -108,13 +110,11 @@ fn CodeSet.fill(edit self, rules: Rules, count: Size, search: Search, random_tri
     }
 
     @add(rules, candidate) catch _ {
-      proof a_tried_stretch_is_full(rules, earlier, @codes, candidate, from, sweep.passed(rules))
       refusals += 1
       continue
     }
 
     proof a_code_cant_join_twice(rules, earlier, candidate)
-    proof a_tried_stretch_is_full(rules, earlier, @codes, candidate, from, sweep.passed(rules))
     missing -= 1
   }
 

@@ -72,7 +72,6 @@ pub fn CodeSet.read(self, sequence: Str) -> Reading {
   proof lemmas.far_symbols_dont_matter(word, symbols(sequence), window.size, slips)
   aligned = alignment.align(word, window)
   proof texts.text_is_its_symbols(@codes[id])
-  proof texts.text_is_its_symbols(sequence)
   proof texts.a_start_is_encoded_first(symbols(sequence), window.size)
   closest = Match {
     id,

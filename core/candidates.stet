@@ -72,6 +72,7 @@ pub fn Sweep.next(edit self, rules: Rules) -> Text? {
     candidate.push_char(rules.alphabet[0])
   }
 
+  // Carrying, as in a count, leaves the end of the start's stretch of words where it is.
   spec to = words_through(rules, @picks)
   proof order.longer_starts_lie_within(rules, @picks, 0)
   proof a_finished_start_hides_no_code(rules, @picks, candidate)

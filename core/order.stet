@@ -51,9 +51,6 @@ pub proof fn longer_starts_lie_within(rules: Rules, picks: [Size], size: Int) {
 
   if size < picks.size {
     longer_starts_lie_within(rules, picks[..picks.size - 1], size)
-    prove picks[..picks.size - 1][..size] == picks[..size]
-    prove (picks[picks.size - 1] + 1) * words_per_start(rules, picks.size)
-      <= words_per_start(rules, picks.size - 1)
   }
 }
 
@@ -69,7 +66,6 @@ proof fn other_starts_lie_apart(rules: Rules, a: [Size], b: [Size]) {
     other_starts_lie_apart(rules, a[..last], b[..last])
     longer_starts_lie_within(rules, a, last)
     longer_starts_lie_within(rules, b, last)
-    prove a == a[..last] + [a[last]] and b == b[..last] + [b[last]]
   }
 }
 

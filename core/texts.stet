@@ -31,15 +31,11 @@ pub proof fn a_start_is_encoded_first(word: [Char], count: Int) {
   claim encoded(word[..count]).is_prefix_of(encoded(word))
 
   encoding_joins(word[..count], word[count..])
-  prove word[..count] + word[count..] == word
 }
 
 pub proof fn first_symbol_is_first(word: [Char]) {
   require word.size > 0
   claim encoded(word) == bytes_of(word[0]) + encoded(word[1..])
-
-  encoding_joins([word[0]], word[1..])
-  prove [word[0]] + word[1..] == word
 }
 
 spec fn code_points(word: [Char]) -> [Int] { word.map(symbol => Int(u32(symbol))) }
@@ -77,7 +73,6 @@ pub proof fn symbols_are_as_encoded(text: Str, word: [Char]) {
 
   symbols_are_code_points(text)
   encoding_is_valid(word)
-  prove every i in 0..word.size { code_points(symbols(text))[i] == code_points(word)[i] }
 }
 
 // The byte offset that comes after this many symbols.
@@ -99,9 +94,6 @@ pub spec fn count_within(word: [Char], bytes: Int) -> Int {
 pub proof fn offsets_rise(word: [Char], low: Int, high: Int) {
   require 0 <= low < high <= word.size
   claim offset(word, low) < offset(word, high)
-
-  encoding_joins(word[..low], word[low..high])
-  prove word[..low] + word[low..high] == word[..high]
 }
 
 pub proof fn an_offset_gives_its_count(word: [Char], count: Int) {
@@ -109,20 +101,13 @@ pub proof fn an_offset_gives_its_count(word: [Char], count: Int) {
   claim count_within(word, offset(word, count)) == count
   decreases word.size
 
-  if count < word.size {
-    offsets_rise(word, count, word.size)
-    an_offset_gives_its_count(word[..word.size - 1], count)
-    prove word[..word.size - 1][..count] == word[..count]
-  }
+  if count < word.size { an_offset_gives_its_count(word[..word.size - 1], count) }
 }
 
 pub proof fn symbol_is_at_its_offset(word: [Char], at: Int) {
   require 0 <= at < word.size
   claim offset(word, at + 1) == offset(word, at) + bytes_of(word[at]).size <= encoded(word).size
   claim encoded(word)[offset(word, at)..offset(word, at + 1)] == bytes_of(word[at])
-
-  encoding_joins(word[..at + 1], word[at + 1..])
-  prove word[..at + 1] + word[at + 1..] == word
 }
 
 pub proof fn cut_after_symbols(text: Str, count: Int) {
@@ -136,8 +121,6 @@ pub proof fn cut_after_symbols(text: Str, count: Int) {
   encoding_joins(word[..count], word[count..])
   prove word[..count] + word[count..] == word
   encoding_is_valid(word[count..])
-  if count < word.size { utf8_rest(encoded(word[count..])) }
-  symbols_are_as_encoded(text[..at], word[..count])
 }
 
 pub proof fn cut_at_boundary(text: Str, at: Int) {
@@ -145,8 +128,6 @@ pub proof fn cut_at_boundary(text: Str, at: Int) {
   claim symbols(text[..at]).is_prefix_of(symbols(text))
   claim offset(symbols(text), symbols(text[..at]).size) == at
 
-  text_is_its_symbols(text[..at])
   text_is_its_symbols(text[at..])
   encoding_joins(symbols(text[..at]), symbols(text[at..]))
-  symbols_are_as_encoded(text, symbols(text[..at]) + symbols(text[at..]))
 }

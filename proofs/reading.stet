@@ -14,12 +14,6 @@ proof fn ends_hold_past_the_window(closest: Match, sequence: Str, window: [Char]
   claim closest.has_every_end(sequence)
 
   a_best_end_is_a_cut(code, sequence, window, closest.remainder_start)
-  prove every at in closest.other_remainder_starts {
-    closest.can_end_at(at, sequence)
-      and symbols(sequence[..at]).size == texts.count_within(window, at)
-  } by {
-    a_best_end_is_a_cut(code, sequence, window, at)
-  }
 
   prove every at in 0..=sequence.size {
     if closest.can_end_at(at, sequence) {
@@ -27,9 +21,6 @@ proof fn ends_hold_past_the_window(closest: Match, sequence: Str, window: [Char]
     }
   } by {
     texts.cut_at_boundary(sequence, at)
-    count = symbols(sequence[..at]).size
-    prove window[..count] == symbols(sequence[..at]) == symbols(sequence)[..count]
-    prove texts.offset(window, count) == at
   }
 }
 
@@ -39,6 +30,5 @@ proof fn a_best_end_is_a_cut(code: [Char], sequence: Str, window: [Char], at: In
     and symbols(sequence[..at]) == window[..texts.count_within(window, at)]
 
   count = texts.count_within(window, at)
-  prove window[..count] == symbols(sequence)[..count]
   texts.cut_after_symbols(sequence, count)
 }

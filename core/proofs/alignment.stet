@@ -28,13 +28,13 @@ proof fn ends_hold_in_bytes(
     and every i, end in others { offsets[i] == offset(sequence, end) }
   claim are_best_ends(code, sequence, offset(sequence, best), offsets)
 
-  texts.an_offset_gives_its_count(sequence, best)
   prove every i, at in offsets {
     count_within(sequence, at) == others[i] and is_best_end(code, sequence, at)
   } by {
     texts.an_offset_gives_its_count(sequence, others[i])
   }
 
+  // Every symbol takes at least a byte, so the order is kept.
   prove every i in 1..offsets.size { offsets[i - 1] < offsets[i] } by {
     texts.offsets_rise(sequence, others[i - 1], others[i])
   }

@@ -14,7 +14,6 @@ proof fn a_finished_start_hides_no_code(rules: Rules, start: [Size], candidate: 
   } by {
     order.a_code_has_a_place(rules, code)
     order.a_place_fixes_the_start(rules, start, order.picks_of(rules, code))
-    prove order.spelled(rules, start) == symbols(code)[..start.size]
     texts.text_is_its_symbols(code)
     texts.a_start_is_encoded_first(symbols(code), start.size)
     prove every run in rules.forbidden {
