@@ -12,8 +12,9 @@
 3. A code with no more slips than the reported radius reads back as that code, whatever follows it.
 4. The reader never guesses. If several codes are equally close, I'm told all of them.
 5. The repairs really turn what was read, up to the remainder, into the code, and no fewer would do.
-6. If I get fewer codes than I asked for, I'm told so.
-7. An audit shows every closest pair, with its true distance.
+6. If I get fewer codes than I asked for, I'm told so. I'm only told that there's no room if no other code would fit.
+7. An audit shows every closest pair once, in order, with its true distance.
+8. No call panics or runs forever.
 
 ## Other rules
 - A symbol is one Unicode code point, and is compared exactly. Case isn't folded, and spaces and hyphens aren't skipped.

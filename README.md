@@ -58,20 +58,39 @@ A match has the `id`, the `code`, the `repairs` and `remainder_start`. Positions
 
 ## What's proved
 These hold for every set, alphabet and sequence.
+
+**Reading**
 - A code with no more slips than the radius is read as that code, whatever follows it (proved.stet).
-- A read always returns, without a panic. It names one code only if all the others are farther, and otherwise lists exactly those that tie. It gives the smallest possible number of repairs, and says `found` exactly when there are none or they're within the radius.
-- The radius is the most slips that are less than half the distance of the closest pair.
+- A read names one code only if all the others are farther, and otherwise lists exactly those that tie. It says `found` exactly when there are no repairs or they're within the radius.
+- Making the repairs turns the sequence, up to `remainder_start`, into the code. They go from left to right, and each symbol that one replaces or removes is at its offset. No fewer slips could have led there from any code.
+- `remainder_start` and `other_remainder_starts` are all the ends that take so few repairs, each once, and none is inside a symbol. The one that's given is the nearest to the code's length in symbols, and the earlier of two.
+
+**Building**
 - Issued codes are never changed, dropped or moved.
-- Every new code has the right length and symbols, has no forbidden run, and keeps the distance from every code before it. `add` accepts exactly such codes, and a refusal changes nothing. `extend` puts each candidate through that same check.
+- `Rules.new` accepts exactly an alphabet that isn't empty and has no symbol twice, a distance from 1 to the length, a length of at most 2^56, and runs that aren't empty.
+- Every new code has the right length and symbols, has no forbidden run, and keeps the distance from every code before it. `add` accepts exactly such codes. A refusal changes nothing, and its reason is true.
 - `extend` says `complete` only if it added as many codes as you asked for, and otherwise says how many are missing.
-- An audit lists all the closest pairs, or all within the limit, and no others, with their true distances.
+- After `no_room`, no text at all could be added to the set under those rules.
+- `extend` only says `gave_up` if there are more words of that length than half of `max_refusals`, which by default is more than a million. Even then, none of the first `max_refusals / 2` words, in the alphabet's order, could still be added.
+
+**Measuring**
+- The distance is exactly the fewest slips that turn either text into a start of the other.
+- The radius is the most slips that are less than half the distance of the closest pair. A set whose codes were all added at a distance of 2n + 1 has a radius of at least n.
+- An audit lists all the closest pairs, or all within the limit, and no others, with their true distances. Each comes once, closest first and then in order of the ids.
+
+**No call panics or runs forever.** That doesn't limit its time or memory, and a huge length or count can exhaust either. Some indexes are still checked at run time, though those checks are proved to pass.
+
+The proofs take the claims of std and `random` as given.
 
 ## What's only tested
 Most of these are compared with the plain model in tests/model.tests.
-- That the repairs, when they're made, give the code, and where the remainder may begin.
-- That `extend` finds codes when there's room, and that `no_room` is true.
-- Which rules `Rules.new` refuses, and the reason that's given for refusing a candidate.
-- That an audit is in order, and has no pair twice.
+- How many codes `extend` fits. In small spaces it's tested to find at least as many as packing in the alphabet's order does, and never fewer when it's asked for more. In a large space, the proofs only cover the first words, and finding codes past those is tested at the sizes below.
+- That random codes vary with the seed, and that a set which is saved and loaded goes on to generate the same ones.
+- The runs that `repeats` lists.
+- The reason that `Rules.new` gives for a refusal, the id in an `EmptyCode`, and the wording of every message.
+- Which list of repairs is given when several are as short. Only a few examples fix that.
+
+What's proved is compared with that model too, in case a claim is wrong. Those tests include sets with a radius of 2 to 5, and symbols of one to four bytes.
 
 ## Speed
 test/full_size.stet gave these times on one core.
