@@ -75,7 +75,7 @@ These hold for every set, alphabet and sequence.
 
 **Measuring**
 - The distance is exactly the fewest slips that turn either text into a start of the other.
-- The radius is the most slips that are less than half the distance of the closest pair. A set whose codes were all added at a distance of 2n + 1 has a radius of at least n.
+- The radius is the most slips that are less than half the distance of the closest pair. A set whose codes were all added under the same rules, with a distance of 2n + 1, has a radius of at least n.
 - An audit lists all the closest pairs, or all within the limit, and no others, with their true distances. Each comes once, closest first and then in order of the ids.
 
 **No call panics or runs forever.** That doesn't limit its time or memory, and a huge length or count can exhaust either. Some indexes are still checked at run time, though those checks are proved to pass.
