@@ -29,6 +29,15 @@ test "a set that's saved and loaded goes on as it would have" (seed: Int) {
   expect loaded.extend(dna(8), 5, Search { seed }) == set.extend(dna(8), 5, Search { seed })
 }
 
+// There are so many words that a fresh candidate is never refused, but an earlier one would be.
+test "codes that are issued one at a time don't use up the search's refusals" (seed: Int) {
+  rules = Rules.new("ACGT", length: 40, distance: 1)
+  var set = CodeSet.new()
+  for _ in 0..10 {
+    expect set.extend(rules, 1, Search { seed, max_refusals: 0 }) is :complete(_)
+  }
+}
+
 test "forbidding the repeats bans exactly the words with that many in a row" {
   times = each(1..=5)
   var set = CodeSet.new()
