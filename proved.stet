@@ -73,6 +73,14 @@ pub proof fn distance_buys_its_radius(set: CodeSet, rules: Rules, slips: Size) {
   claim set.radius() is some(radius) and radius >= slips
 }
 
+// With a million words or fewer, the default search either completes or shows that there's no room.
+pub fn small_spaces_are_settled(edit set: CodeSet, rules: Rules, count: Size) -> Bool {
+  proved require rules.alphabet.size.power(rules.length) <= 1_000_000
+  claim result
+
+  set.extend(rules, count) is not :shortfall(_, _, :gave_up)
+}
+
 proof fn slips_cover_the_edits(slips: [Slip], code: Str, text: Str) {
   require turn_into_a_start(slips, code, text)
   claim lemmas.edits_to_start(symbols(code), symbols(text)) <= slips.size
