@@ -73,6 +73,28 @@ pub proof fn distance_buys_its_radius(set: CodeSet, rules: Rules, slips: Size) {
   claim set.radius() is some(radius) and radius >= slips
 }
 
+// At a distance of 2n, a code with n slips may be unreadable, but it's never taken for another.
+pub proof fn half_the_distance_is_never_misread(
+  set: CodeSet,
+  rules: Rules,
+  id: Size,
+  slips: [Slip],
+  sequence: Str,
+) {
+  require id < set.codes.size, labels.is_extension(rules, [], set.codes)
+  require 2 * slips.size <= rules.distance, turn_into_a_start(slips, set.codes[id], sequence)
+  claim if set.read(sequence) is :found(closest) | :beyond_radius(closest) { closest.id == id }
+
+  slips_cover_the_edits(slips, set.codes[id], sequence)
+  if set.read(sequence) is :found(closest) | :beyond_radius(closest) {
+    lemmas.no_sequence_is_near_both(
+      symbols(set.codes[id]),
+      symbols(closest.code),
+      symbols(sequence),
+    )
+  }
+}
+
 // With a million words or fewer, the default search either completes or shows that there's no room.
 pub fn small_spaces_are_settled(edit set: CodeSet, rules: Rules, count: Size) -> Bool {
   proved require rules.alphabet.size.power(rules.length) <= 1_000_000

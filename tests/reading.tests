@@ -1,4 +1,4 @@
-import labels { CodeSet, Match }
+import labels { CodeSet, Match, Rules }
 import ./checks { expect_model_reading }
 import ./model { Codes, Word, spelled }
 
@@ -95,4 +95,26 @@ test "codes whose edit distance is 3 aren't promised a correction that they can'
 
   // Either a has lost its C and GA follows it, or b has gained a C.
   expect set.read("AGTCGA") == :ambiguous(ids: [0, 1], slips: 1)
+}
+
+test "at a distance of 3, two swapped neighbors can read as another code" {
+  set = CodeSet.new(["503436", "593346"])
+  expect set.radius() == 1
+  expect set.read("503346") is :found(Match { id: 1, .. })
+}
+
+test "at a distance of 4, two swapped neighbors never read as another code" {
+  var set = CodeSet.new()
+  expect set.extend(Rules.new("0123456789", length: 6, distance: 4), 80) is :complete(_)
+  for id, code in set.codes {
+    for at in 1..code.size {
+      var swapped = code.char_list()
+      swapped.swap(at - 1, at)
+      expect match set.read(Text.from_chars(swapped)) {
+        :found(closest) | :beyond_radius(closest) => closest.id == id
+        :ambiguous(ids, _) => ids.has(id)
+        :no_codes => false
+      }
+    }
+  }
 }
