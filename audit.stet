@@ -35,6 +35,8 @@ pub fn CodeSet.pairs_within(self, limit: Size) -> List<Pair> {
     for at, hit in hits {
       invariant every j in 0..second { @has_pairs_up_to(pairs, j, limit) }
       invariant every done in hits[..at] { has_pair(pairs, done.id, second) }
+
+      // A search gives no id twice, so no later hit repeats a pair from this pass.
       invariant every pair in pairs {
         pair.second < second
           or pair.second == second and every later in hits[at..] { later.id != pair.first }

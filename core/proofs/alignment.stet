@@ -34,8 +34,9 @@ proof fn ends_hold_in_bytes(
     texts.an_offset_gives_its_count(sequence, others[i])
   }
 
-  // Every symbol takes at least a byte, so the order is kept.
+  // The order is kept.
   prove every i in 1..offsets.size { offsets[i - 1] < offsets[i] } by {
+    // Every symbol takes at least a byte.
     texts.offsets_rise(sequence, others[i - 1], others[i])
   }
 
