@@ -52,15 +52,19 @@ A *slip* is one symbol that's replaced, added or lost. The *distance* between tw
 A match has the `id`, the `code`, the `repairs` and `remainder_start`. Positions are byte offsets in the sequence.
 
 - **The code can be certain when its end isn't.** If ACGT is read as ACGxy, its T was either replaced or lost. `other_remainder_starts` lists the ends that take as few repairs as the one that's given. Some slips leave no trace at all, as when the T is lost and the remainder begins with a T.
-- **Damage beyond the radius can look like another code,** which is then found. No reader could tell.
-- **A shortfall of `no_room`** means that no code fits beside those that the set now has. A cleverer choice from the start might have fitted more. `gave_up` means that the search reached `max_refusals`.
-- **Generated codes are no secret,** since the same set, rules and seed give the same ones.
+- **Damage beyond the radius can look like another code,** which is then found. So can a sequence that has no code at all. No reader could tell.
+- **Swapping two neighbors counts as up to two slips,** so at a distance of 3 it can read as another code. For codes that people say or type, ask for at least 4.
+- **Check `radius()` if you began with issued codes.** One close pair of those lowers it for the whole set, whatever distance you ask for.
+- **Case matters.** With the alphabet ACGT, the run "ggc" forbids nothing, and the issued code "acgt" is far from ACGT.
+- **A shortfall of `no_room`** means that no code fits beside those that the set now has. A cleverer choice from the start might have fitted more. `gave_up` means that the search reached `max_refusals`, and many more codes may fit. A limit of twice the number of words is always enough to finish.
+- **Generated codes are no secret,** since the same set, rules and seed give the same ones. So keep used codes in the set, or they're likely to be issued again.
 
 ## What's proved
 These hold for every set, alphabet and sequence.
 
 **Reading**
 - A code with no more slips than the radius is read as that code, whatever follows it (proved.stet).
+- If a set's codes were all added under the same rules, with a distance of 2n, a code with n slips is never read as another one. It may be ambiguous or beyond the radius.
 - A read names one code only if all the others are farther, and otherwise lists exactly those that tie. It says `found` exactly when there are no repairs or they're within the radius.
 - Making the repairs turns the sequence, up to `remainder_start`, into the code. They go from left to right, and each symbol that one replaces or removes is at its offset. No fewer slips could have led there from any code.
 - `remainder_start` and `other_remainder_starts` are all the ends that take so few repairs, each once, and none is inside a symbol. The one that's given is the nearest to the code's length in symbols, and the earlier of two.
@@ -78,14 +82,14 @@ These hold for every set, alphabet and sequence.
 - The radius is the most slips that are less than half the distance of the closest pair. A set whose codes were all added under the same rules, with a distance of 2n + 1, has a radius of at least n.
 - An audit lists all the closest pairs, or all within the limit, and no others, with their true distances. Each comes once, closest first and then in order of the ids.
 
-**No call panics or runs forever.** That doesn't limit its time or memory, and a huge length or count can exhaust either. Some indexes are still checked at run time, though those checks are proved to pass.
+**No call panics or runs forever.** That doesn't limit its time or memory, and a huge length or count can exhaust either. A count or a limit is a `Size`, so passing a negative one panics in your own code. Some indexes are still checked at run time, though those checks are proved to pass.
 
 The proofs take the claims of std and `random` as given.
 
 ## What's only tested
 Most of these are compared with the plain model in tests/model.tests.
 - How many codes `extend` fits. In small spaces it's tested to find at least as many as packing in the alphabet's order does, and never fewer when it's asked for more. In a large space, the proofs only cover the first words, and finding codes past those is tested at the sizes below.
-- That random codes vary with the seed, and that a set which is saved and loaded goes on to generate the same ones.
+- That random codes vary with the seed and from one call to the next, and use the alphabet evenly. And that a set which is saved and loaded goes on to generate the same ones.
 - The runs that `repeats` lists.
 - The reason that `Rules.new` gives for a refusal, the id in an `EmptyCode`, and the wording of every message.
 - Which list of repairs is given when several are as short. Only a few examples fix that.
@@ -102,4 +106,6 @@ test/full_size.stet gave these times on one core.
 | 384 of 24 from ACGT, distance 9 | 45 ms | 32 ms | 36 ms | 110 µs |
 | 10,000 of 6 from 30 symbols, distance 3 | 1.5 s | 1.1 s | 1.8 s | 45 µs |
 
-The first three columns grow almost with the square of the number of codes, so make a large set once and keep it. 100,000 codes of 16 take about a minute to build, and 5 to audit. A shortfall can take far longer than a success: finding that 3,784 codes of 10 fill ACGT takes 20 s. Comparing two codes takes time and memory in proportion to the square of their length.
+The first three columns grow almost with the square of the number of codes, so make a large set once and keep it. 100,000 codes of 16 take about a minute to build, and 5 to audit. A shortfall can take far longer than a success: finding that 3,784 codes of 10 fill ACGT takes 20 s, and asking for 100,000 of 6 from 30 symbols takes 10 minutes to give 48,000.
+
+Comparing two codes takes time and memory in proportion to the square of their length. The table's reads are within the radius. A sequence that's near no code takes longer, up to the cube of the length: about 1 ms for the third set, and up to 10 ms for the second and fourth.
