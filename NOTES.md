@@ -5,6 +5,13 @@
 - **What if one code is nearest, but beyond the radius?** Accepting it would be a guess, so it's a result of its own, which names that code.
 - **What if the code is certain, but its end isn't?** A last symbol that was lost looks just like one that was replaced. The reader gives the end that's nearest the code's length (the earlier of two), and lists the others that take as few repairs.
 - **What is a forbidden run?** Any piece of text that mustn't appear in a new code. A limit on repeats is a list of such pieces.
+- **Should a swap of two neighbors be one slip?** SPEC.md doesn't list it, so it counts as up to two. But people make it often, and among 1,000 codes of six digits at distance 3, 5% of swaps are found as another code. A distance of 4 stops that, and fits far fewer codes.
+- **Should a run or an issued code in the wrong case be refused?** Both are accepted, so that one list of runs can serve several alphabets, and old codes can be anything. But then a list in lower case silently protects nothing. Beside 96 tags that were given in lower case, 86 of 96 new ones were too close to their upper-case forms.
+- **Should `extend` search large spaces harder?** Its second attempt goes word by word, so past two million words it only sees the first ones. Asked for 10 codes of seven digits at distance 7, it gives up at 2, though 0000000 to 9999999 would do. It also says `gave_up`, and not `no_room`, where a short issued code rules out every word. Skipping starts that are already too close would often fit more, such as 279 in place of 244 for ACGT at length 12 and distance 5, but would change the codes that some seeds give.
+- **Should a caller be able to cap the radius?** It comes from the codes that a set has, so a small set accepts more damage than was asked for, and more noise. With one tag of 8 from ACGT it's 3, and 14% of random sequences are found. Today a caller has to look at the number of repairs.
+- **Should ends that take more repairs be listed too?** Only the best ends are. So after one random slip in a tag of 8 from ACGT, the true end isn't listed 3% of the time. Listing every end within the radius would cover those, but would put even a clean read's end in doubt.
+- **Should a symbol be what a person sees?** It's one Unicode code point. So an alphabet with ❤️, or with a separate accent, gains an invisible symbol, and its codes can look too short. Such an alphabet could be refused.
+- **How large can a set be?** SPEC.md says nothing, and sets are made for tens of thousands of codes. Loading 737,000 codes of 16 takes nearly 3 minutes. A tree in place of the sorted index should cut that.
 
 ## Rules that must always hold
 1. A code that I've issued is never changed, dropped or moved.
@@ -17,12 +24,11 @@
 8. No call panics or runs forever.
 
 ## Other rules
-- A symbol is one Unicode code point, and is compared exactly. Case isn't folded, and spaces and hyphens aren't skipped.
+- Spaces and hyphens in a sequence aren't skipped.
 - A sequence may have symbols that are in no alphabet, such as N for an unreadable base. Each is a slip like any other.
-- Swapping two neighbors isn't a slip of its own, and counts as up to two.
 - Issued codes needn't meet the rules, and each call that adds codes may have different rules.
 - A code that was issued twice is kept twice. It's a pair at distance 0, and reads as ambiguous.
-- The radius comes from the codes that a set has, and not from the distance that was asked for. So one close pair of issued codes lowers it for the whole set. With one code, it's the most slips that are less than half its length.
+- With one code, the radius is the most slips that are less than half its length.
 - No code is farther from another than the shorter one's length. So a distance above the length is refused, and an issued code that's shorter than the distance leaves room for no new ones.
-- A forbidden run may have symbols from outside the alphabet, so that one list can serve several alphabets. Such a run forbids nothing.
+- A forbidden run that has a symbol from outside the alphabet forbids nothing.
 - If random codes fall short, `extend` tries again in the alphabet's order and keeps the larger set. Those codes start alike, and don't depend on the seed.
