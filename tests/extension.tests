@@ -22,6 +22,11 @@ fn seeded(seed: Int) -> List<Text> {
 
 expect seeded(1) == seeded(1) and seeded(1) != seeded(2)
 
+test "a request that random codes fill gets the codes that its seed has always given" {
+  var set = CodeSet.new()
+  expect set.extend(dna(8), 3) == :complete(["GGACGTCG", "TTAAGCCG", "GTTACTAT"])
+}
+
 test "a set that's saved and loaded goes on as it would have" (seed: Int) {
   var set = CodeSet.new()
   _ = set.extend(dna(8), 5, Search { seed })
@@ -74,6 +79,21 @@ test "rules that no long code can meet end in a shortfall" {
   var set = CodeSet.new()
   outcome = set.extend(Rules.new("AB", 100, 1, ["AA", "BB", "ABA"]), 1, Search { max_refusals: 99 })
   expect outcome == :shortfall([], missing: 1, cause: :no_room)
+}
+
+// test/default_search.stet asks the same of the default search.
+test "codes that lie far apart in the alphabet's order are all found" {
+  (alphabet, length) = each(("0123456789", 7), ("ACGT", 16))
+  var set = CodeSet.new()
+  outcome = set.extend(Rules.new(alphabet, length, length), 11, Search { max_refusals: 1000 })
+  expect outcome == :shortfall(labels.repeats(alphabet, length), 11 - alphabet.size, :no_room)
+}
+
+test "an issued code that's shorter than the distance leaves no room" {
+  var set = CodeSet.new(["AC"])
+  search = each(Search { max_refusals: 0 }, Search {})
+  expect set.extend(Rules.new("ACGT", 16, 3), 5, search) == :shortfall([], 5, :no_room)
+  expect set.extend(Rules.new("ACGT", 16, 3), 0, search) == :complete([])
 }
 
 // Returns the new codes, and the cause of any shortfall.
