@@ -150,12 +150,14 @@ pub spec fn is_extension(rules: Rules, before: [Text], after: [Text]) -> Bool {
 }
 
 // A search can't fall short without having looked. It only gives up if there are more words than
-// half its limit, and then not while any of the first that many could join.
+// half its limit, and then not while any of the first that many could join. Nor does it give up
+// beside a code that's too short for any word to be far enough from it.
 pub spec fn is_true_cause(cause: Cause, rules: Rules, codes: [Text], search: Search) -> Bool {
   match cause {
     :no_room => every code: Text { not may_join(rules, code, codes) }
     :gave_up => search.max_refusals < 2 * word_count(rules)
       and is_full_up_to(rules, codes, search.max_refusals / 2)
+      and every code in codes { symbols(code).size >= rules.distance }
   }
 }
 

@@ -211,6 +211,19 @@ test "a search with few refusals is right about its shortfall" (
   }
 }
 
+test "all the words with a start that's ruled out cost one refusal" (
+  space: Space,
+  max_refusals: Count,
+  seed: Int,
+) {
+  var rng = random.new(seed)
+  (issued, wanted) = crowded(space, edit rng)
+  (added, cause) = checked_extension(issued, wanted, 30, Search { seed, max_refusals })
+  (packed, is_finished) = wanted.pack_within(issued, 30, max_refusals)
+  expect added.size >= packed.size
+  if is_finished and packed.is_empty() { expect cause == :no_room }
+}
+
 test "the one word that's allowed is found, wherever it comes in the order" {
   (alphabet, length) = each(("a", 3), ("éa", 1), ("éa", 5), ("b😀a", 3), ("zé€a1b😀", 2))
   words = model.all_words(alphabet, length)

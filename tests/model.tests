@@ -107,6 +107,35 @@ pub fn Constraints.pack(self, codes: [Text], count: Size) -> List<Text> {
   added
 }
 
+// No word that starts like this could join, whatever the rest of it is. The worst that the rest can
+// be for a code is a symbol that it doesn't have, and no test has a code with a "?".
+fn Constraints.rule_out(self, start: Str, codes: [Text]) -> Bool {
+  farthest = start + "?".repeat(@length - start.char_count())
+  @forbidden.any(run => start.contains(run))
+    or codes.any(code => distance(code, farthest) < @distance)
+}
+
+// Like `pack`, but it stops once it has refused more than `max_refusals` starts. All the words with
+// a start that's ruled out are one refusal. It also returns whether it got to the end.
+pub fn Constraints.pack_within(
+  self,
+  codes: [Text],
+  count: Size,
+  max_refusals: Size,
+) -> (List<Text>, Bool) {
+  var added = List<Text>(), refused = List<Text>()
+  for word in all_words(@alphabet, @length) {
+    if refused.any(start => word.starts_with(start)) { continue }
+    if added.size == count or refused.size > max_refusals { return (added, false) }
+    match starts(word).first_where(start => @rule_out(start, codes + added)) {
+      some(start) => refused.push(start)
+      none => added.push(word)
+    }
+  }
+
+  (added, refused.size <= max_refusals)
+}
+
 test "the edit distance is the number of slips that it takes" {
   slips = each(0..=2)
   for code in all_words("ab", 3) {
