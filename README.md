@@ -56,7 +56,7 @@ A match has the `id`, the `code`, the `repairs` and `remainder_start`. Positions
 - **Swapping two neighbors counts as up to two slips,** so at a distance of 3 it can read as another code. For codes that people say or type, ask for at least 4.
 - **Check `radius()` if you began with issued codes.** One close pair of those lowers it for the whole set, whatever distance you ask for.
 - **Case matters.** With the alphabet ACGT, the run "ggc" forbids nothing, and the issued code "acgt" is far from ACGT.
-- **A shortfall of `no_room`** means that no code fits beside those that the set now has. A cleverer choice from the start might have fitted more. `gave_up` means that the search reached `max_refusals`, and many more codes may fit. A limit of twice the number of words is always enough to finish.
+- **`extend` needn't find the largest set there is.** It tries random codes, and then goes through the words in order, refusing at once all those with a start that's ruled out. A shortfall of `no_room` means that no code fits beside those that the set now has, though a cleverer choice from the start might have fitted more. `gave_up` means that the search reached `max_refusals`, and many more codes may fit. A limit of twice the number of words is always enough to finish.
 - **Generated codes are no secret,** since the same set, rules and seed give the same ones. So keep used codes in the set, or they're likely to be issued again.
 
 ## What's proved
@@ -75,7 +75,7 @@ These hold for every set, alphabet and sequence.
 - Every new code has the right length and symbols, has no forbidden run, and keeps the distance from every code before it. `add` accepts exactly such codes. A refusal changes nothing, and its reason is true.
 - `extend` says `complete` only if it added as many codes as you asked for, and otherwise says how many are missing.
 - After `no_room`, no text at all could be added to the set under those rules.
-- `extend` only says `gave_up` if there are more words of that length than half of `max_refusals`, which by default is more than a million. Even then, none of the first `max_refusals / 2` words, in the alphabet's order, could still be added.
+- `extend` only says `gave_up` if there are more words of that length than half of `max_refusals`, which by default is more than a million. Even then, none of the first `max_refusals / 2` words, in the alphabet's order, could still be added. It never says so beside a code that's shorter than the distance.
 
 **Measuring**
 - The distance is exactly the fewest slips that turn either text into a start of the other.
@@ -88,7 +88,7 @@ The proofs take the claims of std and `random` as given.
 
 ## What's only tested
 Most of these are compared with the plain model in tests/model.tests.
-- How many codes `extend` fits. In small spaces it's tested to find at least as many as packing in the alphabet's order does, and never fewer when it's asked for more. In a large space, the proofs only cover the first words, and finding codes past those is tested at the sizes below.
+- How many codes `extend` fits. In small spaces it's tested to find at least as many as packing in the alphabet's order does, and never fewer when it's asked for more. With a low `max_refusals`, it's tested to get as far as a search that spends one refusal on each start that's ruled out. In a large space, the proofs only cover the first words, and finding codes past those is tested in test/default_search.stet and at the sizes below.
 - That random codes vary with the seed and from one call to the next, and use the alphabet evenly. And that a set which is saved and loaded goes on to generate the same ones.
 - The runs that `repeats` lists.
 - The reason that `Rules.new` gives for a refusal, the id in an `EmptyCode`, and the wording of every message.
@@ -106,6 +106,6 @@ test/full_size.stet gave these times on one core.
 | 384 of 24 from ACGT, distance 9 | 45 ms | 32 ms | 36 ms | 110 µs |
 | 10,000 of 6 from 30 symbols, distance 3 | 1.5 s | 1.1 s | 1.8 s | 45 µs |
 
-The first three columns grow almost with the square of the number of codes, so make a large set once and keep it. 100,000 codes of 16 take about a minute to build, and 5 to audit. A shortfall can take far longer than a success: finding that 3,784 codes of 10 fill ACGT takes 20 s, and asking for 100,000 of 6 from 30 symbols takes 10 minutes to give 48,000.
+The first three columns grow almost with the square of the number of codes, so make a large set once and keep it. 100,000 codes of 16 take about a minute to build, and 5 to audit. A shortfall can take far longer than a success: finding that 3,784 codes of 10 fill ACGT takes 10 s, giving up on ACGT at length 60 and distance 40 takes 40 s, and asking for 100,000 of 6 from 30 symbols takes 10 minutes to give 48,000.
 
 Comparing two codes takes time and memory in proportion to the square of their length. The table's reads are within the radius. A sequence that's near no code takes longer, up to the cube of the length: about 1 ms for the third set, and up to 10 ms for the second and fourth.

@@ -29,6 +29,7 @@ pub data Search {
   // The same set, rules and search always give the same codes, so they're no secret.
   seed: Int = 0,
   // Each of the search's two attempts gives up once it has had more candidates refused than this.
+  // When it goes in order, all the words with a start that's ruled out count as one.
   max_refusals: Size = 2_000_000,
 }
 
@@ -38,7 +39,7 @@ pub type Extension =
   | shortfall(added: List<Text>, missing: Size, cause: Cause)
 
 pub type Cause =
-  // Every word was tried, so no other code fits beside the ones that the set now has.
+  // No other code fits beside the ones that the set now has.
   | no_room
   // The search reached `max_refusals`, and more codes may fit.
   | gave_up
@@ -68,7 +69,11 @@ pub fn CodeSet.extend(
   if cause is not none {
     var packed = copy before
     packed_cause = packed.fill(rules, count, search, random_tries: 0)
-    if packed.codes.size > @codes.size { (self, cause) = (packed, packed_cause) }
+
+    // The second attempt sweeps further, so it may show that the same codes leave no room.
+    if packed.codes.size > @codes.size or packed.codes == @codes and packed_cause == :no_room {
+      (self, cause) = (packed, packed_cause)
+    }
   }
 
   added = copy @codes[before.codes.size..]
@@ -86,6 +91,9 @@ fn CodeSet.fill(edit self, rules: Rules, count: Size, search: Search, random_tri
   claim if result is some(why) { is_true_cause(why, rules, @codes, search) }
   claim @codes.size <= old @codes.size + count
   claim (result is none) == (@codes.size == old @codes.size + count)
+
+  // No code is farther from another than the shorter one's length.
+  if count > 0 and @codes.any(code => code.char_count() < rules.distance) { return :no_room }
 
   // With one stream for a seed, a second call would begin by proposing the first one's codes.
   var rng = random.stream(search.seed, @codes.size), sweep = candidates.Sweep.new()
@@ -106,7 +114,7 @@ fn CodeSet.fill(edit self, rules: Rules, count: Size, search: Search, random_tri
     candidate = if refusals < random_tries {
       candidates.draw(rules, edit rng)
     } else {
-      sweep.next(rules) else return :no_room
+      sweep.next(rules, @index) else return :no_room
     }
 
     @add(rules, candidate) catch _ {

@@ -15,7 +15,7 @@ pub spec fn edits(a: [Char], b: [Char]) -> Int {
 
 // The fewest edits that turn a word into any start of a sequence.
 pub spec fn edits_to_start(word: [Char], sequence: [Char]) -> Int {
-  claim 0 <= result <= word.size and result <= edits(word, sequence)
+  claim max(word.size - sequence.size, 0) <= result <= min(word.size, edits(word, sequence))
   decreases sequence.size
 
   if sequence.size == 0 { return word.size }

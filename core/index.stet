@@ -9,12 +9,15 @@ import ./slips { Measure, Table, a_start_scores_no_more, measured }
 // A word's id is its position in `words`.
 pub type Index {
   pub readonly words: List<List<Char>> = [],
+  // No word has fewer symbols than this.
+  pub readonly shortest: Size = 1 << 56,
   // The ids, in the words' alphabetical order.
   order: List<Size> = [],
   // For each place in `order`, how many symbols that word starts with in common with the one
   // before.
   in_common: List<Size> = [],
 }
+  claim every word in @words { word.size >= @shortest }
   claim @order.size == @words.size and @in_common.size == @words.size
   claim every id in @order { id < @words.size }
   claim every id in 0..@words.size { @order.has(id) }
@@ -46,6 +49,7 @@ pub fn Index.add(edit self, take word: List<Char>) {
   if at < @order.size { @in_common[at] = word.common_prefix(@words[@order[at]]).size }
   @in_common.insert(at, if at == 0 { 0 } else { word.common_prefix(@words[@order[at - 1]]).size })
   @order.insert(at, @words.size)
+  @shortest = min(@shortest, word.size)
   @words.push(word)
 }
 

@@ -1,23 +1,56 @@
 part of candidates
 
-// A candidate is either a whole word, or has a forbidden run that all the words under it share.
-proof fn a_finished_start_hides_no_code(rules: Rules, start: [Size], candidate: Str) {
+// A candidate is a whole word, or else all the words under it share its forbidden run, or the code
+// that crowds it out.
+proof fn a_finished_start_hides_no_code(
+  rules: Rules,
+  codes: [List<Char>],
+  start: [Size],
+  candidate: Str,
+) {
   require is_start(rules, start), candidate.bytes == encoded(order.spelled(rules, start))
-  require start.size == rules.length or any run in rules.forbidden { candidate.ends_with(run) }
+  require start.size == rules.length
+    or (any run in rules.forbidden { candidate.ends_with(run) })
+    or any_crowds_out(rules, codes, order.spelled(rules, start))
 
   spec from = words_before(rules, start)
   spec to = words_through(rules, start)
-  claim is_only_code(rules, candidate, from, to)
+  claim is_only_code(rules, codes, candidate, from, to)
 
-  prove every code: Text {
-    if is_well_spelled(rules, code) and from <= place(rules, code) < to { code == candidate }
-  } by {
-    order.a_code_has_a_place(rules, code)
-    order.a_place_fixes_the_start(rules, start, order.picks_of(rules, code))
-    texts.text_is_its_symbols(code)
-    texts.a_start_is_encoded_first(symbols(code), start.size)
-    prove every run in rules.forbidden {
-      if candidate.ends_with(run) { appears_at(code, run, candidate.size - run.size) }
+  prove every word: Text {
+    if is_well_spelled(rules, word) and from <= place(rules, word) < to {
+      word == candidate or any code in codes { separation(code, symbols(word)) < rules.distance }
     }
+  } by {
+    order.a_code_has_a_place(rules, word)
+    order.a_place_fixes_the_start(rules, start, order.picks_of(rules, word))
+    texts.text_is_its_symbols(word)
+    texts.a_start_is_encoded_first(symbols(word), start.size)
+    prove every run in rules.forbidden {
+      if candidate.ends_with(run) { appears_at(word, run, candidate.size - run.size) }
+    }
+
+    prove symbols(word)[..start.size] == order.spelled(rules, start)
+    a_crowded_start_leaves_no_way_on(rules, codes, symbols(word), start.size)
+  }
+}
+
+proof fn a_crowded_start_leaves_no_way_on(
+  rules: Rules,
+  codes: [List<Char>],
+  word: [Char],
+  size: Int,
+) {
+  require 0 <= size <= word.size, word.size == rules.length
+  claim if any_crowds_out(rules, codes, word[..size]) {
+    any code in codes { separation(code, word) < rules.distance }
+  }
+
+  prove every code in codes {
+    edits_to_start(code, word) <= edits_to_start(code, word[..size])
+      and edits_to_start(word, code) <= edits_to_start(word[..size], code) + word.size - size
+  } by {
+    lemmas.less_sequence_is_no_closer(code, word, size)
+    lemmas.each_symbol_adds_at_most_one(word, size, code)
   }
 }

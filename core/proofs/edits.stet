@@ -75,6 +75,18 @@ pub proof fn less_word_is_no_farther(word: [Char], size: Int, sequence: [Char]) 
   }
 }
 
+pub proof fn each_symbol_adds_at_most_one(word: [Char], size: Int, sequence: [Char]) {
+  require 0 <= size <= word.size
+  claim edits_to_start(word, sequence) <= edits_to_start(word[..size], sequence) + word.size - size
+  decreases word.size
+
+  if size < word.size {
+    shorter = word[..word.size - 1]
+    each_symbol_adds_at_most_one(shorter, size, sequence)
+    less_sequence_is_no_closer(word, sequence, best_end(shorter, sequence))
+  }
+}
+
 pub proof fn less_word_is_no_more_separate(word: [Char], size: Int, other: [Char]) {
   require 0 <= size <= word.size
   claim separation(word[..size], other) <= separation(word, other)
