@@ -1,0 +1,61 @@
+import labels { CodeSet, Rules }
+
+fn complaint(alphabet: Str, forbidden: List<Text>) -> Text {
+  _ = Rules.new(alphabet, length: 8, distance: 3, forbidden) catch e { return "{e}" }
+  "fine"
+}
+
+test complaint {
+  "ACGT", ["AAA", "GGc", "ttt"] => "the forbidden run GGc has a letter in the wrong case"
+  "acgt", ["GGC"]               => "the forbidden run GGC has a letter in the wrong case"
+  "ACGT", ["NNa"]               => "the forbidden run NNa has a letter in the wrong case"
+  "ACGT", ["UUU", "uuu"]        => "fine"
+  "aAbB", ["aa", "BB"]          => "fine"
+  "ÉÀ[@", ["éé", "\{`"]         => "fine"
+  "ACGT", ["ggc", ""]           => "a forbidden run is empty, which would forbid every code"
+  "ACGA", ["ggc"]               => "the alphabet has A twice"
+}
+
+const mixed: List<Text> = ["TTGACCAG", "acgtacgt", "ttttgggg"]
+
+fn answer(issued: List<Text>, alphabet: Str, length: Size, candidate: Str) -> Text {
+  var set = CodeSet.new(issued)
+  set.add(Rules.new(alphabet, length, distance: 3, forbidden: ["TTT"]), candidate) catch e {
+    return "{e}"
+  }
+
+  "added"
+}
+
+test answer {
+  mixed, "ACGT", 8, "ACGTACGT"                => "code 1 has a letter in the wrong case"
+  mixed, "ACGT", 8, "TTGACCAG"                => "code 1 has a letter in the wrong case"
+  mixed, "ACGT", 8, "ACGT"                    => "it has 4 symbols"
+  mixed, "ACGT", 8, "ACGTACGt"                => "t isn't in the alphabet"
+  mixed, "ACGT", 8, "ACGTTTGT"                => "it has the forbidden run TTT"
+  ["ACGTNCGT", "x-17"], "ACGT", 8, "TTGACCAG" => "added"
+  ["aaaa"], "aAbB", 4, "AAAA"                 => "added"
+  ["éééé"], "ÉÀ", 4, "ÉÉÉÉ"                   => "added"
+}
+
+test "a set with a code in the wrong case isn't extended, and still reads as it did" {
+  var set = CodeSet.new(mixed)
+  rules = Rules.new("ACGT", length: 8, distance: 3)
+  expect "{set.extend(rules, 3)}" == "shortfall([], 3, wrong_case(1))"
+  expect set.extend(rules, 0) == :complete([])
+  expect set.codes == mixed
+  expect set.read("acgtacgt") is :found(tag) and tag.id == 1 and tag.repairs.is_empty()
+  expect labels.distance("acgtacgt", "ACGTACGT") == 8
+}
+
+test "the wrong case is reported before a lack of room" {
+  var set = CodeSet.new(["AC", "ac"])
+  expect "{set.extend(Rules.new("ACGT", 8, 3), 3)}" == "shortfall([], 3, wrong_case(1))"
+}
+
+test "a generated code is in the wrong case for rules in the other one" {
+  var set = CodeSet.new(["12345678"])
+  expect set.extend(Rules.new("acgt", 8, 3), 2) is :complete(_)
+  expect "{set.extend(Rules.new("ACGT", 8, 3), 2)}" == "shortfall([], 2, wrong_case(1))"
+  expect set.extend(Rules.new("ACGTacgt", 8, 3), 2) is :complete(_)
+}
