@@ -13,7 +13,8 @@ pub fn repeats(alphabet: Str, times: Size) -> List<Text> {
 
 // Adds a candidate of your own as the last code, or says why it can't and changes nothing.
 pub fn CodeSet.add(edit self, rules: Rules, candidate: Str) fails Refusal {
-  claim succeeds == may_join(rules, candidate, old @codes)
+  claim succeeds
+    == (may_join(rules, candidate, old @codes) and casing.are_right(rules.alphabet, old @codes))
   claim if succeeds { @codes == old @codes + [candidate] } else { identical(self, old self) }
   claim if fails Refusal(why) { is_true_refusal(why, rules, candidate, @codes) }
 
@@ -43,6 +44,9 @@ pub type Cause =
   | no_room
   // The search reached `max_refusals`, and more codes may fit.
   | gave_up
+  // Nothing was added, since this code has a letter which the alphabet only has in the other case.
+  // It's the first such code.
+  | wrong_case(id: Size)
 
 // Adds `count` new codes after those that the set has, or as many as it can find.
 //
@@ -63,6 +67,9 @@ pub fn CodeSet.extend(
   }
 
   claim if result is :shortfall(_, _, why) { is_true_cause(why, rules, @codes, search) }
+
+  // No code is added beside one that's in the wrong case.
+  claim @codes == old @codes or casing.are_right(rules.alphabet, @codes)
 
   before = copy self
   var cause = @fill(rules, count, search, random_tries: random_share(rules, search.max_refusals))
@@ -89,6 +96,7 @@ fn CodeSet.fill(edit self, rules: Rules, count: Size, search: Search, random_tri
   proved require 0 <= random_tries <= min(word_count(rules), search.max_refusals / 2 + 1)
   claim is_extension(rules, old @codes, @codes)
   claim if result is some(why) { is_true_cause(why, rules, @codes, search) }
+  claim @codes == old @codes or casing.are_right(rules.alphabet, @codes)
   claim @codes.size <= old @codes.size + count
   claim (result is none) == (@codes.size == old @codes.size + count)
 
@@ -145,10 +153,17 @@ pub spec fn may_join(rules: Rules, code: Str, others: [Text]) -> Bool {
     and every other in others { apart(other, code) >= rules.distance }
 }
 
-// The candidate really has this fault.
+// The reason is true. A misspelling comes before the wrong case, and that before being too close.
 pub spec fn is_true_refusal(why: Refusal, rules: Rules, candidate: Str, codes: [Text]) -> Bool {
-  :too_close(id, slips) = why else return code_rules.is_misspelling(why, rules, candidate)
-  id < codes.size and slips == apart(codes[id], candidate) < rules.distance
+  match why {
+    :wrong_case(id) => code_rules.is_well_spelled(rules, candidate)
+      and casing.is_first_wrong(rules.alphabet, codes, id)
+    :too_close(id, slips) => code_rules.is_well_spelled(rules, candidate)
+      and casing.are_right(rules.alphabet, codes)
+      and id < codes.size
+      and slips == apart(codes[id], candidate) < rules.distance
+    else => code_rules.is_misspelling(why, rules, candidate)
+  }
 }
 
 // The old codes are as they were, and each new one could join all those before it.
@@ -162,8 +177,11 @@ pub spec fn is_extension(rules: Rules, before: [Text], after: [Text]) -> Bool {
 // beside a code that's too short for any word to be far enough from it.
 pub spec fn is_true_cause(cause: Cause, rules: Rules, codes: [Text], search: Search) -> Bool {
   match cause {
-    :no_room => every code: Text { not may_join(rules, code, codes) }
-    :gave_up => search.max_refusals < 2 * word_count(rules)
+    :wrong_case(id) => casing.is_first_wrong(rules.alphabet, codes, id)
+    :no_room => casing.are_right(rules.alphabet, codes)
+      and every code: Text { not may_join(rules, code, codes) }
+    :gave_up => casing.are_right(rules.alphabet, codes)
+      and search.max_refusals < 2 * word_count(rules)
       and is_full_up_to(rules, codes, search.max_refusals / 2)
       and every code in codes { symbols(code).size >= rules.distance }
   }

@@ -12,6 +12,7 @@ part audit, extension, reading, proofs/extension, proofs/reading
 import random
 import ./core/alignment
 import ./core/candidates
+import ./core/casing
 import ./core/edits as lemmas { edits, edits_to_start, separation, symbols }
 import ./core/index { Hit, Index }
 import ./core/order { place, word_count }

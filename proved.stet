@@ -103,6 +103,24 @@ pub fn small_spaces_are_settled(edit set: CodeSet, rules: Rules, count: Size) ->
   set.extend(rules, count) is not :shortfall(_, _, :gave_up)
 }
 
+// Unless the alphabet has both cases of a letter, no new code is an earlier one in another case.
+pub fn no_code_is_issued_in_two_cases(edit set: CodeSet, rules: Rules, candidate: Str) {
+  proved require every a in rules.alphabet {
+    every b in rules.alphabet { a == b or a.lower_ascii() != b.lower_ascii() }
+  }
+
+  claim if succeeds {
+    every code in (old set).codes { not look_alike(symbols(code), symbols(candidate)) }
+  }
+
+  proof lemmas.a_word_is_no_edits_from_itself(symbols(candidate))
+  set.add(rules, candidate)
+}
+
+spec fn look_alike(a: [Char], b: [Char]) -> Bool {
+  a.size == b.size and every at in 0..a.size { a[at].lower_ascii() == b[at].lower_ascii() }
+}
+
 proof fn slips_cover_the_edits(slips: [Slip], code: Str, text: Str) {
   require turn_into_a_start(slips, code, text)
   claim lemmas.edits_to_start(symbols(code), symbols(text)) <= slips.size

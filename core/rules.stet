@@ -1,5 +1,6 @@
 // What a new code has to be like.
 
+import ./casing
 import ./edits { symbols }
 
 pub type Rules {
@@ -8,6 +9,7 @@ pub type Rules {
   pub readonly distance: Size,
   pub readonly forbidden: List<Text>,
 } where not alphabet.is_empty() and 1 <= distance <= length
+  claim casing.are_right(@alphabet, @forbidden)
 
 pub type InvalidRules =
   | empty_alphabet
@@ -15,6 +17,8 @@ pub type InvalidRules =
   | length_out_of_range(Int)
   | distance_out_of_range(Int)
   | empty_run
+  // The first run that has a letter which the alphabet only has in the other case.
+  | wrong_case(Text)
 
 InvalidRules is Shown {
   fn text(self) -> Text {
@@ -24,6 +28,7 @@ InvalidRules is Shown {
       :length_out_of_range(length) => "a code can't have a length of {length}"
       :distance_out_of_range(distance) => "the distance is {distance}, and not from 1 to the length"
       :empty_run => "a forbidden run is empty, which would forbid every code"
+      :wrong_case(run) => "the forbidden run {run} has a letter in the wrong case"
     }
   }
 }
@@ -33,6 +38,8 @@ pub type Refusal =
   | wrong_length(Size)
   | unknown_symbol(Char)
   | forbidden_run(Text)
+  // The set's first code that has a letter which the alphabet only has in the other case.
+  | wrong_case(id: Size)
   // One of the codes that it's too close to, which may not be the closest.
   | too_close(id: Size, distance: Size)
 
@@ -42,6 +49,7 @@ Refusal is Shown {
       :wrong_length(length) => "it has {length.with_noun("symbol", "symbols")}"
       :unknown_symbol(symbol) => "{symbol} isn't in the alphabet"
       :forbidden_run(run) => "it has the forbidden run {run}"
+      :wrong_case(id) => "code {id} has a letter in the wrong case"
       :too_close(id, distance) => "its distance from code {id} is only {distance}"
     }
   }
@@ -57,11 +65,20 @@ pub fn Rules.new(alphabet: Str, length: Int, distance: Int, forbidden: [Text] = 
       and result.forbidden == forbidden
   }
 
-  claim succeeds
-    == (not alphabet.is_empty()
-      and (every symbol in symbols(alphabet) { symbols(alphabet).count_of(symbol) == 1 })
-      and 1 <= distance <= length <= 1 << 56
-      and every run in forbidden { not run.is_empty() })
+  spec is_well_formed = not alphabet.is_empty()
+    and (every symbol in symbols(alphabet) { symbols(alphabet).count_of(symbol) == 1 })
+    and 1 <= distance <= length <= 1 << 56
+    and every run in forbidden { not run.is_empty() }
+  claim succeeds == (is_well_formed and casing.are_right(symbols(alphabet), forbidden))
+  claim if fails InvalidRules(why) {
+    if why is :wrong_case(named) {
+      is_well_formed and any at, run in forbidden {
+        run == named and casing.is_first_wrong(symbols(alphabet), forbidden, at)
+      }
+    } else {
+      not is_well_formed
+    }
+  }
 
   letters = alphabet.char_list()
   if letters.is_empty() { fail :empty_alphabet }
@@ -91,7 +108,7 @@ pub spec fn is_misspelling(why: Refusal, rules: Rules, code: Str) -> Bool {
     :wrong_length(length) => length == symbols(code).size and length != rules.length
     :unknown_symbol(symbol) => symbols(code).has(symbol) and not rules.alphabet.has(symbol)
     :forbidden_run(run) => rules.forbidden.has(run) and code.contains(run)
-    :too_close(_, _) => false
+    :wrong_case(_) | :too_close(_, _) => false
   }
 }
 

@@ -88,6 +88,19 @@ pub fn ends(code: Str, sequence: Str) -> (Size, List<Size>) {
 
 pub fn distance(a: Str, b: Str) -> Int { min(slips_to_a_start(a, b), slips_to_a_start(b, a)) }
 
+// Returns the position of the first text with a letter that the alphabet only has in the other
+// case.
+pub fn first_in_wrong_case(alphabet: Str, texts: [Text]) -> Size? {
+  (capitals, smalls) = ("ABCDEFGHIJKLMNOPQRSTUVWXYZ", "abcdefghijklmnopqrstuvwxyz")
+  var wrong = List<u8>()
+  for at in 0..26 {
+    if alphabet.has(capitals[at]) and not alphabet.has(smalls[at]) { wrong.push(smalls[at]) }
+    if alphabet.has(smalls[at]) and not alphabet.has(capitals[at]) { wrong.push(capitals[at]) }
+  }
+
+  texts.find_where(text => text.bytes.any(byte => wrong.has(byte)))
+}
+
 pub data Constraints { alphabet: Text, length: Size, distance: Size, forbidden: List<Text> }
 
 pub fn Constraints.allow(self, candidate: Str, codes: [Text]) -> Bool {

@@ -1,4 +1,6 @@
 import labels { CodeSet, Rules }
+import random
+import ./model
 
 fn complaint(alphabet: Str, forbidden: List<Text>) -> Text {
   _ = Rules.new(alphabet, length: 8, distance: 3, forbidden) catch e { return "{e}" }
@@ -58,4 +60,41 @@ test "a generated code is in the wrong case for rules in the other one" {
   expect set.extend(Rules.new("acgt", 8, 3), 2) is :complete(_)
   expect "{set.extend(Rules.new("ACGT", 8, 3), 2)}" == "shortfall([], 2, wrong_case(1))"
   expect set.extend(Rules.new("ACGTacgt", 8, 3), 2) is :complete(_)
+}
+
+// The ends of both ranges of letters, their neighbors, which are also 32 apart, and letters whose
+// cases only Unicode pairs, such as the Kelvin sign and k.
+const lookalikes = "AaZzKk@`[\{Éé\u{212a}"
+
+fn some_texts(edit rng: random.Rng) -> List<Text> {
+  symbols = lookalikes.char_list()
+  var texts = List<Text>()
+  for _ in 0..rng.below(5) {
+    texts.push(
+      Text.from_chars(List.filled_by(1 + rng.below(2), _ => symbols[rng.below(symbols.size)]))
+    )
+  }
+
+  texts
+}
+
+test "exactly the model's wrong cases are refused, and the first is named" (seed: Int) {
+  var rng = random.new(seed)
+  alphabet = "0" + Text.from_chars(lookalikes.char_list().filter(_ => rng.below(2) == 0))
+  texts = some_texts(edit rng)
+  rules = Rules.new(alphabet, length: 8, distance: 1)
+  var set = CodeSet.new(texts)
+  match model.first_in_wrong_case(alphabet, texts) {
+    some(id) => {
+      expect Rules.new(alphabet, 8, 1, texts) fails :wrong_case(run) and run == texts[id]
+      expect set.add(rules, "00000000") fails :wrong_case(named) and named == id
+      expect set.extend(rules, 2) == :shortfall([], 2, :wrong_case(id))
+      expect set.codes == texts
+    }
+    none => {
+      expect Rules.new(alphabet, 8, 1, texts) succeeds
+      expect set.add(rules, "00000000") succeeds
+      expect set.extend(rules, 2) is :complete(_)
+    }
+  }
 }
