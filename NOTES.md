@@ -6,7 +6,6 @@
 - **What if the code is certain, but its end isn't?** A last symbol that was lost looks just like one that was replaced. The reader gives the end that's nearest the code's length (the earlier of two), and lists the others that take as few repairs.
 - **What is a forbidden run?** Any piece of text that mustn't appear in a new code. A limit on repeats is a list of such pieces.
 - **Should a swap of two neighbors be one slip?** SPEC.md doesn't list it, so it counts as up to two. But people make it often, and among 1,000 codes of six digits at distance 3, 5% of swaps are found as another code. A distance of 4 stops that, and fits far fewer codes.
-- **Should a run or an issued code in the wrong case be refused?** Both are accepted, so that one list of runs can serve several alphabets, and old codes can be anything. But then a list in lower case silently protects nothing. Beside 96 tags that were given in lower case, 86 of 96 new ones were too close to their upper-case forms.
 - **Should a caller be able to cap the radius?** It comes from the codes that a set has, so a small set accepts more damage than was asked for, and more noise. With one tag of 8 from ACGT it's 3, and 14% of random sequences are found. Today a caller has to look at the number of repairs.
 - **Should ends that take more repairs be listed too?** Only the best ends are. So after one random slip in a tag of 8 from ACGT, the true end isn't listed 3% of the time. Listing every end within the radius would cover those, but would put even a clean read's end in doubt.
 - **Should a symbol be what a person sees?** It's one Unicode code point. So an alphabet with ❤️, or with a separate accent, gains an invisible symbol, and its codes can look too short. Such an alphabet could be refused.
@@ -21,6 +20,7 @@
 6. If I get fewer codes than I asked for, I'm told so, and the cause that I'm given is true. I'm only told that there's no room if no other code would fit.
 7. An audit shows every closest pair once, in order, with its true distance.
 8. No call panics or runs forever.
+9. No code is ever added beside one that's in the wrong case, and no rules have a run in the wrong case.
 
 ## Other rules
 - Spaces and hyphens in a sequence aren't skipped.
@@ -29,7 +29,9 @@
 - A code that was issued twice is kept twice. It's a pair at distance 0, and reads as ambiguous.
 - With one code, the radius is the most slips that are less than half its length.
 - No code is farther from another than the shorter one's length. So a distance above the length is refused, and an issued code that's shorter than the distance leaves room for no new ones.
-- A forbidden run that has a symbol from outside the alphabet forbids nothing.
+- A forbidden run that has a symbol from outside the alphabet forbids nothing, unless that's a letter in the wrong case, which is refused.
+- `Rules.new` gives any other reason before the wrong case. `add` gives a candidate's length, symbols and runs first, then the wrong case, and then `too_close`. `extend` gives the wrong case before `no_room`, but a count of 0 is always `complete`.
+- A code that `extend` made is in the wrong case too, if later rules have only its letters' other case.
 - If random codes fall short, `extend` tries again in the alphabet's order and keeps the larger set. Those codes start alike, and don't depend on the seed.
 - In that order, all the words with a start that's ruled out cost one refusal. A start is ruled out if it has a forbidden run, or if one code would be too close whatever symbols came next.
 - A request that the random tries complete keeps its seed's codes from one version to the next.

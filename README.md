@@ -55,7 +55,7 @@ A match has the `id`, the `code`, the `repairs` and `remainder_start`. Positions
 - **Damage beyond the radius can look like another code,** which is then found. So can a sequence that has no code at all. No reader could tell.
 - **Swapping two neighbors counts as up to two slips,** so at a distance of 3 it can read as another code. For codes that people say or type, ask for at least 4.
 - **Check `radius()` if you began with issued codes.** One close pair of those lowers it for the whole set, whatever distance you ask for.
-- **Case matters.** With the alphabet ACGT, the run "ggc" forbids nothing, and the issued code "acgt" is far from ACGT.
+- **The wrong case is refused.** A letter is in the wrong case if the alphabet lacks it but has its other case. With ACGT, `Rules.new` refuses the run "ggc". While the set has the code "acgt", `add` refuses and `extend` adds nothing. Each says `wrong_case`, with the first such run or id. **That only covers A to Z and a to z,** so with the alphabet ÉÀ, "éé" is just a text of other symbols, and protects nothing. Making a set, reading, auditing and the distance always tell the cases apart.
 - **`extend` needn't find the largest set there is.** It tries random codes, and then goes through the words in order, refusing at once all those with a start that's ruled out. A shortfall of `no_room` means that no code fits beside those that the set now has, though a cleverer choice from the start might have fitted more. `gave_up` means that the search reached `max_refusals`, and many more codes may fit. A limit of twice the number of words is always enough to finish.
 - **Generated codes are no secret,** since the same set, rules and seed give the same ones. So keep used codes in the set, or they're likely to be issued again.
 
@@ -71,8 +71,9 @@ These hold for every set, alphabet and sequence.
 
 **Building**
 - Issued codes are never changed, dropped or moved.
-- `Rules.new` accepts exactly an alphabet that isn't empty and has no symbol twice, a distance from 1 to the length, a length of at most 2^56, and runs that aren't empty.
-- Every new code has the right length and symbols, has no forbidden run, and keeps the distance from every code before it. `add` accepts exactly such codes. A refusal changes nothing, and its reason is true.
+- `Rules.new` accepts exactly an alphabet that isn't empty and has no symbol twice, a distance from 1 to the length, a length of at most 2^56, and runs that aren't empty or in the wrong case. It says `wrong_case` only if nothing else is wrong, and names the first such run.
+- Every new code has the right length and symbols, has no forbidden run, and keeps the distance from every code before it. `add` accepts exactly such codes, unless the set has one in the wrong case. A refusal changes nothing, and its reason is true.
+- No code is added beside one that's in the wrong case. `add` names the first of those unless the candidate is misspelled, and so does `extend` unless the count is 0. So if the alphabet has no letter in both cases, `add` never accepts an earlier code in another case of A to Z.
 - `extend` says `complete` only if it added as many codes as you asked for, and otherwise says how many are missing.
 - After `no_room`, no text at all could be added to the set under those rules.
 - `extend` only says `gave_up` if there are more words of that length than half of `max_refusals`, which by default is more than a million. Even then, none of the first `max_refusals / 2` words, in the alphabet's order, could still be added. It never says so beside a code that's shorter than the distance.
@@ -91,7 +92,7 @@ Most of these are compared with the plain model in tests/model.tests.
 - How many codes `extend` fits. In small spaces it's tested to find at least as many as packing in the alphabet's order does, and never fewer when it's asked for more. With a low `max_refusals`, it's tested to get as far as a search that spends one refusal on each start that's ruled out. In a large space, the proofs only cover the first words, and finding codes past those is tested in test/default_search.stet and at the sizes below.
 - That random codes vary with the seed and from one call to the next, and use the alphabet evenly. And that a set which is saved and loaded goes on to generate the same ones.
 - The runs that `repeats` lists.
-- The reason that `Rules.new` gives for a refusal, the id in an `EmptyCode`, and the wording of every message.
+- Which of its other reasons `Rules.new` gives for a refusal, the id in an `EmptyCode`, and the wording of every message.
 - Which list of repairs is given when several are as short. Only a few examples fix that.
 
 What's proved is compared with that model too, in case a claim is wrong. Those tests include sets with a radius of 2 to 5, and symbols of one to four bytes.

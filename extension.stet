@@ -19,6 +19,7 @@ pub fn CodeSet.add(edit self, rules: Rules, candidate: Str) fails Refusal {
   claim if fails Refusal(why) { is_true_refusal(why, rules, candidate, @codes) }
 
   code_rules.check_spelling(rules, candidate)
+  if @letters.first_wrong(rules.alphabet) is some(id) { fail :wrong_case(id) }
   if @index.search(candidate.char_list(), :separation, rules.distance - 1, :first) is [near] {
     fail :too_close(id: near.id, distance: near.slips)
   }
@@ -48,7 +49,8 @@ pub type Cause =
   // It's the first such code.
   | wrong_case(id: Size)
 
-// Adds `count` new codes after those that the set has, or as many as it can find.
+// Adds `count` new codes after those that the set has, or as many as it can find. It adds none
+// while the set has a code in the wrong case.
 //
 // Random codes are quick to find, and don't all start alike. If those fall short, it tries again in
 // the alphabet's order, which packs about a third more into a small space, and keeps the larger
@@ -100,14 +102,18 @@ fn CodeSet.fill(edit self, rules: Rules, count: Size, search: Search, random_tri
   claim @codes.size <= old @codes.size + count
   claim (result is none) == (@codes.size == old @codes.size + count)
 
+  if count == 0 { return none }
+  if @letters.first_wrong(rules.alphabet) is some(id) { return :wrong_case(id) }
+
   // No code is farther from another than the shorter one's length.
-  if count > 0 and @codes.any(code => code.char_count() < rules.distance) { return :no_room }
+  if @codes.any(code => code.char_count() < rules.distance) { return :no_room }
 
   // With one stream for a seed, a second call would begin by proposing the first one's codes.
   var rng = random.stream(search.seed, @codes.size), sweep = candidates.Sweep.new()
   var missing = count, refusals = 0
   while missing > 0 {
     invariant @codes.size + missing == old @codes.size + count
+    invariant casing.are_right(rules.alphabet, @codes)
 
     // Past the random tries, each refusal is a word that the sweep has passed.
     invariant refusals <= random_tries + sweep.passed(rules)
@@ -172,9 +178,10 @@ pub spec fn is_extension(rules: Rules, before: [Text], after: [Text]) -> Bool {
     and every id in before.size..after.size { may_join(rules, after[id], after[..id]) }
 }
 
-// A search can't fall short without having looked. It only gives up if there are more words than
-// half its limit, and then not while any of the first that many could join. Nor does it give up
-// beside a code that's too short for any word to be far enough from it.
+// The wrong case comes before any other cause. Otherwise a search can't fall short without having
+// looked. It only gives up if there are more words than half its limit, and then not while any of
+// the first that many could join. Nor does it give up beside a code that's too short for any word
+// to be far enough from it.
 pub spec fn is_true_cause(cause: Cause, rules: Rules, codes: [Text], search: Search) -> Bool {
   match cause {
     :wrong_case(id) => casing.is_first_wrong(rules.alphabet, codes, id)

@@ -12,7 +12,7 @@ part audit, extension, reading, proofs/extension, proofs/reading
 import random
 import ./core/alignment
 import ./core/candidates
-import ./core/casing
+import ./core/casing { Letters }
 import ./core/edits as lemmas { edits, edits_to_start, separation, symbols }
 import ./core/index { Hit, Index }
 import ./core/order { place, word_count }
@@ -24,6 +24,7 @@ import ./core/texts
 pub type CodeSet {
   pub readonly codes: List<Text>,
   index: Index,
+  letters: Letters,
   // The distance of the closest pair. With one code it's that code's length, and with none it's 0.
   spacing: Size,
   // The number of symbols in the longest code.
@@ -35,6 +36,7 @@ pub type CodeSet {
   claim every id, word in @index.words { word == symbols(@codes[id]) }
   claim every word in @index.words { max(@spacing, 1) <= word.size <= @longest }
   claim is_spacing(@index.words, @spacing)
+  claim @letters.words == @index.words
 
 // No pair is closer than this, and one is exactly this close.
 spec fn is_spacing(words: [List<Char>], spacing: Int) -> Bool {
@@ -64,7 +66,14 @@ pub fn CodeSet.new(issued: [Text] = []) -> CodeSet fails EmptyCode {
   claim fails == issued.any(code => code.is_empty())
   claim if succeeds { result.codes == issued }
 
-  var set = CodeSet { codes: [], index: Index.new(), spacing: 0, longest: 0 }
+  var set = CodeSet {
+    codes: [],
+    index: Index.new(),
+    letters: Letters.new(),
+    spacing: 0,
+    longest: 0,
+  }
+
   for id, code in issued {
     if code.is_empty() { fail EmptyCode { id } }
     set.push(code, clearance: 0)
@@ -107,6 +116,7 @@ fn CodeSet.push(edit self, code: Str, clearance: Size) {
   prove every other in @index.words { separation(other, word) >= spacing }
   @spacing = spacing
   @longest = max(@longest, word.size)
+  @letters.add(@codes.size, word)
   @codes.push(code)
   @index.add(word)
 }

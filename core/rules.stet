@@ -93,6 +93,12 @@ pub fn Rules.new(alphabet: Str, length: Int, distance: Int, forbidden: [Text] = 
   if length < 1 or Size.of(length) is none { fail :length_out_of_range(length) }
   if not (1 <= distance <= length) { fail :distance_out_of_range(distance) }
   if forbidden.any(run => run.is_empty()) { fail :empty_run }
+  for run in forbidden {
+    if run.char_list().any(symbol => casing.is_in_wrong_case(letters, symbol)) {
+      fail :wrong_case(run)
+    }
+  }
+
   Rules { alphabet: letters, length, distance, forbidden }
 }
 

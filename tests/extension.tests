@@ -5,7 +5,7 @@ import ./model { Codes, Constraints, spelled }
 fn dna(length: Size) -> Rules { Rules.new("ACGT", length, 3, labels.repeats("ACGT", 3)) }
 
 test "a set grows around its issued codes, and can grow again" {
-  issued: List<Text> = ["AAAAAAAA", "legacy-7"]
+  issued: List<Text> = ["AAAAAAAA", "LEGACY-7"]
   var set = CodeSet.new(issued)
   :complete(first) = set.extend(dna(8), 20) else panic("there's room")
   :complete(second) = set.extend(dna(9), 10) else panic("there's room")

@@ -43,7 +43,7 @@ test answer {
 test "a set with a code in the wrong case isn't extended, and still reads as it did" {
   var set = CodeSet.new(mixed)
   rules = Rules.new("ACGT", length: 8, distance: 3)
-  expect "{set.extend(rules, 3)}" == "shortfall([], 3, wrong_case(1))"
+  expect set.extend(rules, 3) == :shortfall([], 3, :wrong_case(1))
   expect set.extend(rules, 0) == :complete([])
   expect set.codes == mixed
   expect set.read("acgtacgt") is :found(tag) and tag.id == 1 and tag.repairs.is_empty()
@@ -52,13 +52,13 @@ test "a set with a code in the wrong case isn't extended, and still reads as it 
 
 test "the wrong case is reported before a lack of room" {
   var set = CodeSet.new(["AC", "ac"])
-  expect "{set.extend(Rules.new("ACGT", 8, 3), 3)}" == "shortfall([], 3, wrong_case(1))"
+  expect set.extend(Rules.new("ACGT", 8, 3), 3) == :shortfall([], 3, :wrong_case(1))
 }
 
 test "a generated code is in the wrong case for rules in the other one" {
   var set = CodeSet.new(["12345678"])
   expect set.extend(Rules.new("acgt", 8, 3), 2) is :complete(_)
-  expect "{set.extend(Rules.new("ACGT", 8, 3), 2)}" == "shortfall([], 2, wrong_case(1))"
+  expect set.extend(Rules.new("ACGT", 8, 3), 2) == :shortfall([], 2, :wrong_case(1))
   expect set.extend(Rules.new("ACGTacgt", 8, 3), 2) is :complete(_)
 }
 
