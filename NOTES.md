@@ -1,15 +1,7 @@
 # Notes
 
 ## Open questions
-- **Which distance?** SPEC.md names the slips but not the measure. Plain edit distance can't keep its promise for a code at the start of a longer sequence, since the remainder can supply the symbols that a slip lost. So the distance between two codes is the fewest slips that turn either one into a start of the other (Sequence-Levenshtein). It's stricter, so fewer codes fit.
-- **What if one code is nearest, but beyond the radius?** Accepting it would be a guess, so it's a result of its own, which names that code.
-- **What if the code is certain, but its end isn't?** A last symbol that was lost looks just like one that was replaced. The reader gives the end that's nearest the code's length (the earlier of two), and lists the others that take as few repairs.
-- **What is a forbidden run?** Any piece of text that mustn't appear in a new code. A limit on repeats is a list of such pieces.
-- **Should a swap of two neighbors be one slip?** SPEC.md doesn't list it, so it counts as up to two. But people make it often, and among 1,000 codes of six digits at distance 3, 5% of swaps are found as another code. A distance of 4 stops that, and fits far fewer codes.
-- **Should a caller be able to cap the radius?** It comes from the codes that a set has, so a small set accepts more damage than was asked for, and more noise. With one tag of 8 from ACGT it's 3, and 14% of random sequences are found. Today a caller has to look at the number of repairs.
-- **Should ends that take more repairs be listed too?** Only the best ends are. So after one random slip in a tag of 8 from ACGT, the true end isn't listed 3% of the time. Listing every end within the radius would cover those, but would put even a clean read's end in doubt.
-- **Should a symbol be what a person sees?** It's one Unicode code point. So an alphabet with ❤️, or with a separate accent, gains an invisible symbol, and its codes can look too short. Such an alphabet could be refused.
-- **How large can a set be?** SPEC.md says nothing, and sets are made for tens of thousands of codes. Loading 737,000 codes of 16 takes nearly 3 minutes. A tree in place of the sorted index should cut that.
+None.
 
 ## Rules that must always hold
 1. A code that I've issued is never changed, dropped or moved.
@@ -23,6 +15,7 @@
 9. No code is ever added beside one that's in the wrong case, and no rules have a run in the wrong case.
 
 ## Other rules
+- A forbidden run is any piece of text that mustn't appear in a new code. A limit on repeats is a list of such pieces.
 - Spaces and hyphens in a sequence aren't skipped.
 - A sequence may have symbols that are in no alphabet, such as N for an unreadable base. Each is a slip like any other.
 - Issued codes needn't meet the rules, and each call that adds codes may have different rules.

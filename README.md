@@ -29,7 +29,7 @@ TTGACCAG [insert A at 3] GATTACA
 demo/main.stet is a longer example.
 
 ## Calls
-A *slip* is one symbol that's replaced, added or lost. The *distance* between two codes is the fewest slips that turn either into a start of the other. Plain edit distance isn't enough, since the text after a code can stand in for what it lost. To correct n slips, ask for a distance of 2n + 1.
+A *symbol* is one Unicode code point. A *slip* is one symbol that's replaced, added or lost. The *distance* between two codes is the fewest slips that turn either into a start of the other. Plain edit distance isn't enough, since the text after a code can stand in for what it lost. To correct n slips, ask for a distance of 2n + 1.
 
 | Call | What it does |
 |-|-|
@@ -51,10 +51,12 @@ A *slip* is one symbol that's replaced, added or lost. The *distance* between tw
 
 A match has the `id`, the `code`, the `repairs` and `remainder_start`. Positions are byte offsets in the sequence.
 
-- **The code can be certain when its end isn't.** If ACGT is read as ACGxy, its T was either replaced or lost. `other_remainder_starts` lists the ends that take as few repairs as the one that's given. Some slips leave no trace at all, as when the T is lost and the remainder begins with a T.
+- **The code can be certain when its end isn't.** If ACGT is read as ACGxy, its T was either replaced or lost. `remainder_start` is the end that's nearest the code's length, and the earlier of two. `other_remainder_starts` lists only the ends that take as few repairs as that one, so the true end may be in neither. Some slips leave no trace at all, as when the T is lost and the remainder begins with a T.
 - **Damage beyond the radius can look like another code,** which is then found. So can a sequence that has no code at all. No reader could tell.
 - **Swapping two neighbors counts as up to two slips,** so at a distance of 3 it can read as another code. For codes that people say or type, ask for at least 4.
 - **Check `radius()` if you began with issued codes.** One close pair of those lowers it for the whole set, whatever distance you ask for.
+- **The radius comes from the set's codes alone,** and not from the distance that you asked for. So a small set accepts more damage, and more noise. If you want less, look at the number of `repairs`.
+- **Some emoji and accents are several symbols.** An alphabet with ❤️, or with a letter and a separate accent, gains an invisible symbol, and its codes can look too short.
 - **The wrong case is refused.** A letter is in the wrong case if the alphabet lacks it but has its other case. With ACGT, `Rules.new` refuses the run "ggc". While the set has the code "acgt", `add` refuses and `extend` adds nothing. Each says `wrong_case`, with the first such run or id. **That only covers A to Z and a to z,** so with the alphabet ÉÀ, "éé" is just a text of other symbols, and protects nothing. Making a set, reading, auditing and the distance always tell the cases apart.
 - **`extend` needn't find the largest set there is.** It tries random codes, and then goes through the words in order, refusing at once all those with a start that's ruled out. A shortfall of `no_room` means that no code fits beside those that the set now has, though a cleverer choice from the start might have fitted more. `gave_up` means that the search reached `max_refusals`, and many more codes may fit. A limit of twice the number of words is always enough to finish.
 - **Generated codes are no secret,** since the same set, rules and seed give the same ones. So keep used codes in the set, or they're likely to be issued again.
@@ -98,7 +100,7 @@ Most of these are compared with the plain model in tests/model.tests.
 What's proved is compared with that model too, in case a claim is wrong. Those tests include sets with a radius of 2 to 5, and symbols of one to four bytes.
 
 ## Speed
-test/full_size.stet gave these times on one core.
+Sets are made for tens of thousands of codes. test/full_size.stet gave these times on one core.
 
 | Set | Build | `CodeSet.new` | Audit | A damaged read |
 |-|-:|-:|-:|-:|
