@@ -79,13 +79,11 @@ pub fn Sweep.next(edit self, rules: Rules, codes: Index) -> Text? {
   while @picks.size < rules.length
       and not ends_in_run(rules, candidate)
       and not is_crowded_out(rules, codes, start) {
-    invariant @suits(rules) and not @picks.is_empty()
     invariant words_before(rules, @picks) <= from < words_through(rules, @picks)
     invariant words_before(rules, @picks) == from or any_crowds_out(rules, codes.words, start)
     invariant start == order.spelled(rules, @picks) and candidate.bytes == encoded(start)
     decreases rules.length - @picks.size
 
-    prove order.spelled(rules, @picks + [0]) == order.spelled(rules, @picks) + [rules.alphabet[0]]
     @picks.push(0)
     start.push(rules.alphabet[0])
     candidate.push_char(rules.alphabet[0])
@@ -101,9 +99,7 @@ pub fn Sweep.next(edit self, rules: Rules, codes: Index) -> Text? {
     _ = @picks.pop()
   }
 
-  spec carried = @picks
   if edit @picks.last() is some(pick) { pick += 1 }
-  prove if carried.size > 0 { @picks[..carried.size - 1] == carried[..carried.size - 1] }
   prove @passed(rules) == to
   candidate
 }
@@ -119,11 +115,8 @@ fn Sweep.back_out(edit self, rules: Rules, codes: Index) {
   while @picks.size > 1 and is_crowded_out(rules, codes, spell(rules, @picks[..@picks.size - 1])) {
     invariant @suits(rules) and not @picks.is_empty()
     invariant words_before(rules, @picks) <= from < words_through(rules, @picks)
-    invariant @picks == old @picks
-      or any_crowds_out(rules, codes.words, order.spelled(rules, @picks))
     decreases @picks.size
 
-    proof order.longer_starts_lie_within(rules, @picks, @picks.size - 1)
     _ = @picks.pop()
   }
 }

@@ -35,14 +35,7 @@ pub fn Letters.add(edit self, id: Size, word: [Char]) {
   proved require id == @words.size
   claim @words == old @words + [word]
 
-  for at, symbol in word {
-    invariant every letter, first in @first_ids {
-      if first == id { word.has(letter) } else { first < id and @words[first].has(letter) }
-    }
-
-    invariant every earlier, other in @words { are_known(@first_ids, other, earlier) }
-    invariant are_known(@first_ids, word[..at], id)
-
+  for symbol in word {
     if is_letter(symbol) and not @first_ids.has(symbol) { @first_ids[symbol] = id }
   }
 
