@@ -27,4 +27,3 @@ None.
 - A code that `extend` made is in the wrong case too, if later rules have only its letters' other case.
 - If random codes fall short, `extend` tries again in the alphabet's order and keeps the larger set. Those codes start alike, and don't depend on the seed.
 - In that order, all the words with a start that's ruled out cost one refusal. A start is ruled out if it has a forbidden run, or if one code would be too close whatever symbols came next.
-- A request that the random tries complete keeps its seed's codes from one version to the next.

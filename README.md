@@ -104,11 +104,11 @@ Sets are made for tens of thousands of codes. test/full_size.stet gave these tim
 
 | Set | Build | `CodeSet.new` | Audit | A damaged read |
 |-|-:|-:|-:|-:|
-| 300 codes of 8 from ACGT, distance 3 | 0.25 s | 1 ms | 2 ms | 3 µs |
+| 300 codes of 8 from ACGT, distance 3 | 0.15 s | 1 ms | 2 ms | 3 µs |
 | 5,000 of 12 from ACGT, distance 3 | 0.3 s | 0.2 s | 0.6 s | 14 µs |
 | 384 of 24 from ACGT, distance 9 | 45 ms | 32 ms | 36 ms | 110 µs |
 | 10,000 of 6 from 30 symbols, distance 3 | 1.5 s | 1.1 s | 1.8 s | 45 µs |
 
-The first three columns grow almost with the square of the number of codes, so make a large set once and keep it. 100,000 codes of 16 take about a minute to build, and 5 to audit. A shortfall can take far longer than a success: finding that 3,784 codes of 10 fill ACGT takes 10 s, giving up on ACGT at length 60 and distance 40 takes 40 s, and asking for 100,000 of 6 from 30 symbols takes 10 minutes to give 48,000.
+The first three columns grow almost with the square of the number of codes, so make a large set once and keep it. 100,000 codes of 16 take about a minute to build, and 5 to audit. A shortfall can take far longer than a success: finding that 3,784 codes of 10 fill ACGT takes 10 s, giving up on ACGT at length 60 and distance 40 takes 40 s, and asking for 100,000 of 6 from 30 symbols takes 15 minutes to give 57,000.
 
 Comparing two codes takes time and memory in proportion to the square of their length. The table's reads are within the radius. A sequence that's near no code takes longer, up to the cube of the length: about 1 ms for the third set, and up to 10 ms for the second and fourth.
