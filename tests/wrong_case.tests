@@ -79,6 +79,12 @@ fn some_texts(edit rng: random.Rng) -> List<Text> {
 }
 
 test "exactly the model's wrong cases are refused, and the first is named" (seed: Int) {
+  expect_model_cases(seed)
+}
+
+test "an alphabet with no letters has no wrong case" { expect_model_cases(-2582305) }
+
+fn expect_model_cases(seed: Int) {
   var rng = random.new(seed)
   alphabet = "0" + Text.from_chars(lookalikes.char_list().filter(_ => rng.below(2) == 0))
   texts = some_texts(edit rng)
@@ -94,7 +100,12 @@ test "exactly the model's wrong cases are refused, and the first is named" (seed
     none => {
       expect Rules.new(alphabet, 8, 1, texts) succeeds
       expect set.add(rules, "00000000") succeeds
-      expect set.extend(rules, 2) is :complete(_)
+      outcome = set.extend(rules, 2)
+      if alphabet == "0" {
+        expect outcome == :shortfall([], 2, :no_room)  // Its one word has just been added.
+      } else {
+        expect outcome is :complete(_)
+      }
     }
   }
 }
