@@ -3,7 +3,10 @@
 part of labels
 
 pub type Rules = code_rules.Rules
+pub type Quota = quotas.Quota
+pub type Stretch = quotas.Stretch
 pub type InvalidRules = code_rules.InvalidRules
+pub type QuotaFault = quotas.QuotaFault
 pub type Refusal = code_rules.Refusal
 
 // Returns the runs to forbid so that no symbol comes this many times in a row.

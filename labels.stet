@@ -16,6 +16,7 @@ import ./core/casing { Letters }
 import ./core/edits as lemmas { edits, edits_to_start, separation, symbols }
 import ./core/index { Hit, Index }
 import ./core/order { place, word_count }
+import ./core/quotas
 import ./core/rules as code_rules
 import ./core/slips { Table }
 import ./core/texts

@@ -2,14 +2,17 @@
 
 import ./casing
 import ./edits { symbols }
+import ./quotas as code_quotas { Quota, QuotaFault, counted, is_met, is_sound }
 
 pub type Rules {
   pub readonly alphabet: List<Char>,
   pub readonly length: Size,
   pub readonly distance: Size,
   pub readonly forbidden: List<Text>,
+  pub readonly quotas: List<Quota>,
 } where not alphabet.is_empty() and 1 <= distance <= length
   claim casing.are_right(@alphabet, @forbidden)
+  claim every quota in @quotas { is_sound(quota, @alphabet, @length) }
 
 pub type InvalidRules =
   | empty_alphabet
@@ -19,6 +22,8 @@ pub type InvalidRules =
   | empty_run
   // The first run that has a letter which the alphabet only has in the other case.
   | wrong_case(Text)
+  // The first quota that has a fault, by its place in the list.
+  | invalid_quota(place: Size, fault: QuotaFault)
 
 InvalidRules is Shown {
   fn text(self) -> Text {
@@ -29,6 +34,7 @@ InvalidRules is Shown {
       :distance_out_of_range(distance) => "the distance is {distance}, and not from 1 to the length"
       :empty_run => "a forbidden run is empty, which would forbid every code"
       :wrong_case(run) => "the forbidden run {run} has a letter in the wrong case"
+      :invalid_quota(place, fault) => "quota {place} is invalid: {fault}"
     }
   }
 }
@@ -38,6 +44,8 @@ pub type Refusal =
   | wrong_length(Size)
   | unknown_symbol(Char)
   | forbidden_run(Text)
+  // The first quota that it misses, by its place in the list, and the count that it has.
+  | missed_quota(place: Size, count: Size)
   // The set's first code that has a letter which the alphabet only has in the other case.
   | wrong_case(id: Size)
   // One of the codes that it's too close to, which may not be the closest.
@@ -49,6 +57,7 @@ Refusal is Shown {
       :wrong_length(length) => "it has {length.with_noun("symbol", "symbols")}"
       :unknown_symbol(symbol) => "{symbol} isn't in the alphabet"
       :forbidden_run(run) => "it has the forbidden run {run}"
+      :missed_quota(place, count) => "it misses quota {place}, with a count of {count}"
       :wrong_case(id) => "code {id} has a letter in the wrong case"
       :too_close(id, distance) => "its distance from code {id} is only {distance}"
     }
@@ -56,27 +65,38 @@ Refusal is Shown {
 }
 
 // Each character of the alphabet is a symbol. To correct n slips, ask for a distance of 2n + 1.
-pub fn Rules.new(alphabet: Str, length: Int, distance: Int, forbidden: [Text] = []) -> Rules
-    fails InvalidRules {
+pub fn Rules.new(
+  alphabet: Str,
+  length: Int,
+  distance: Int,
+  forbidden: [Text] = [],
+  quotas: [Quota] = [],
+) -> Rules fails InvalidRules {
   claim if succeeds {
     result.alphabet == symbols(alphabet)
       and result.length == length
       and result.distance == distance
       and result.forbidden == forbidden
+      and result.quotas == quotas
   }
 
   spec is_well_formed = not alphabet.is_empty()
     and (every symbol in symbols(alphabet) { symbols(alphabet).count_of(symbol) == 1 })
     and 1 <= distance <= length <= 1 << 56
     and every run in forbidden { not run.is_empty() }
-  claim succeeds == (is_well_formed and casing.are_right(symbols(alphabet), forbidden))
+  spec is_right_so_far = is_well_formed and casing.are_right(symbols(alphabet), forbidden)
+  claim succeeds
+    == (is_right_so_far and every quota in quotas { is_sound(quota, symbols(alphabet), length) })
   claim if fails InvalidRules(why) {
-    if why is :wrong_case(named) {
-      is_well_formed and any at, run in forbidden {
+    match why {
+      :wrong_case(named) => is_well_formed and any at, run in forbidden {
         run == named and casing.is_first_wrong(symbols(alphabet), forbidden, at)
       }
-    } else {
-      not is_well_formed
+      :invalid_quota(place, fault) => is_right_so_far
+        and place < quotas.size
+        and code_quotas.is_first_fault(fault, quotas[place], symbols(alphabet), length)
+        and every quota in quotas[..place] { is_sound(quota, symbols(alphabet), length) }
+      else => not is_well_formed
     }
   }
 
@@ -99,21 +119,38 @@ pub fn Rules.new(alphabet: Str, length: Int, distance: Int, forbidden: [Text] = 
     }
   }
 
-  Rules { alphabet: letters, length, distance, forbidden }
+  for place, quota in quotas {
+    if code_quotas.first_fault(quota, letters, length) is some(fault) {
+      fail :invalid_quota(place, fault)
+    }
+  }
+
+  Rules { alphabet: letters, length, distance, forbidden, quotas }
 }
 
+// The code meets every rule that doesn't depend on the other codes.
 pub spec fn is_well_spelled(rules: Rules, code: Str) -> Bool {
+  is_well_spelled_but_for_quotas(rules, code)
+    and every quota in rules.quotas { is_met(quota, symbols(code)) }
+}
+
+spec fn is_well_spelled_but_for_quotas(rules: Rules, code: Str) -> Bool {
   symbols(code).size == rules.length
     and (every symbol in symbols(code) { rules.alphabet.has(symbol) })
     and every run in rules.forbidden { not code.contains(run) }
 }
 
-// The code really has this fault.
+// The code really has this fault. A quota is only named if nothing before it is missed.
 pub spec fn is_misspelling(why: Refusal, rules: Rules, code: Str) -> Bool {
   match why {
     :wrong_length(length) => length == symbols(code).size and length != rules.length
     :unknown_symbol(symbol) => symbols(code).has(symbol) and not rules.alphabet.has(symbol)
     :forbidden_run(run) => rules.forbidden.has(run) and code.contains(run)
+    :missed_quota(place, count) => is_well_spelled_but_for_quotas(rules, code)
+      and place < rules.quotas.size
+      and count == counted(rules.quotas[place], symbols(code))
+      and not is_met(rules.quotas[place], symbols(code))
+      and every quota in rules.quotas[..place] { is_met(quota, symbols(code)) }
     :wrong_case(_) | :too_close(_, _) => false
   }
 }
@@ -131,5 +168,10 @@ pub fn check_spelling(rules: Rules, code: Str) fails Refusal {
 
   for run in rules.forbidden {
     if code.contains(run) { fail :forbidden_run(run) }
+  }
+
+  for place, quota in rules.quotas {
+    count = code_quotas.count(quota, word)
+    if not (quota.least <= count <= quota.most) { fail :missed_quota(place, count) }
   }
 }

@@ -1,5 +1,8 @@
 // A slow, plain version of the package, which calls none of its code.
 
+import labels { Quota, Stretch }
+import random
+
 // With so few symbols, generated words are often close. One of them takes two bytes.
 pub table Symbol | char: Char {
   a              | 'a'
@@ -101,12 +104,50 @@ pub fn first_in_wrong_case(alphabet: Str, texts: [Text]) -> Size? {
   texts.find_where(text => text.bytes.any(byte => wrong.has(byte)))
 }
 
-pub data Constraints { alphabet: Text, length: Size, distance: Size, forbidden: List<Text> }
+pub fn count_for(quota: Quota, code: Str) -> Size {
+  word = code.char_list()
+  part = if quota.stretch is some(stretch) {
+    word[stretch.first..stretch.last + 1]
+  } else {
+    word[..]
+  }
+
+  part.count(symbol => quota.group.contains("{symbol}"))
+}
+
+pub fn meets(quota: Quota, code: Str) -> Bool {
+  quota.least <= count_for(quota, code) <= quota.most
+}
+
+// Returns one to three quotas that have no fault. A group may repeat a symbol, or have them all.
+pub fn some_quotas(alphabet: Str, length: Size, edit rng: random.Rng) -> List<Quota> {
+  symbols = alphabet.char_list()
+  var quotas = List<Quota>()
+  for _ in 0..rng.between(1, 3) {
+    group = List.filled_by(rng.between(1, symbols.size + 1), _ => symbols[rng.below(symbols.size)])
+    first = rng.below(length)
+    last = rng.between(first, length - 1)
+    stretch: Stretch? = if rng.chance(0.5) { Stretch { first, last } } else { none }
+    least = rng.between(0, if stretch is none { length } else { last - first + 1 })
+    quotas.push(Quota { group: Text.from_chars(group), least, most: least + rng.below(3), stretch })
+  }
+
+  quotas
+}
+
+pub data Constraints {
+  alphabet: Text,
+  length: Size,
+  distance: Size,
+  forbidden: List<Text>,
+  quotas: List<Quota> = [],
+}
 
 pub fn Constraints.allow(self, candidate: Str, codes: [Text]) -> Bool {
   candidate.char_count() == @length
     and candidate.char_list().all(symbol => @alphabet.contains("{symbol}"))
     and not @forbidden.any(run => candidate.contains(run))
+    and @quotas.all(quota => meets(quota, candidate))
     and codes.all(code => distance(code, candidate) >= @distance)
 }
 

@@ -1,0 +1,117 @@
+import labels { CodeSet, InvalidRules, Quota, Refusal, Rules, Stretch }
+import random
+import ./model
+
+fn whole(group: Str, least: Int, most: Int) -> Quota { Quota { group, least, most } }
+
+fn part(group: Str, least: Int, most: Int, first: Int, last: Int) -> Quota {
+  Quota { group, least, most, stretch: Stretch { first, last } }
+}
+
+fn tag_rules(quotas: [Quota]) -> Rules {
+  Rules.new("ACGT", length: 8, distance: 3, forbidden: labels.repeats("ACGT", 3), quotas)
+}
+
+fn balanced() -> Rules { tag_rules([whole("GC", 3, 5), part("G", 0, 1, 0, 1)]) }
+
+fn complaint(second: Quota) -> Text {
+  _ = tag_rules([whole("GC", 3, 5), second]) catch e {
+    return "{e}".trim_prefix("quota 1 is invalid: ")
+  }
+
+  "fine"
+}
+
+const bad_stretch = "its stretch is empty, or isn't wholly inside the code"
+const bad_least = "its least is negative, or above its most or its stretch's size"
+
+test complaint {
+  whole("", 0, 1)                                    => "its group is empty"
+  part("", 3, 2, 9, 8)                               => "its group is empty"
+  whole("gc", 3, 5)                                  => "g isn't in the alphabet"
+  whole("GN", 9, 2)                                  => "N isn't in the alphabet"
+  part("Gé", 0, 1, 7, 8)                             => "é isn't in the alphabet"
+  part("G", 0, 1, 7, 8)                              => bad_stretch
+  part("G", 0, 1, -1, 0)                             => bad_stretch
+  part("G", 0, 0, 3, 2)                              => bad_stretch
+  part("G", -1, 1, Int.min_value(), Int.max_value()) => bad_stretch
+  whole("G", -1, 2)                                  => bad_least
+  whole("G", 3, 2)                                   => bad_least
+  whole("G", 0, -1)                                  => bad_least
+  whole("G", 9, 9)                                   => bad_least
+  part("G", 3, 3, 0, 1)                              => bad_least
+  part("G", 2, 2, 0, 1)                              => "fine"
+  part("G", 1, 1, 7, 7)                              => "fine"
+  whole("G", 0, 99)                                  => "fine"
+  whole("G", 8, Int.max_value())                     => "fine"
+  whole("GGC", 3, 5)                                 => "fine"
+  whole("AT", 6, 8)                                  => "fine"
+}
+
+test "the first quota with a fault is named, after every other reason" {
+  expect tag_rules([whole("G", 3, 2), whole("", 0, 1)]) fails InvalidRules.invalid_quota(
+    0,
+    :least_out_of_range,
+  )
+  expect Rules.new("ACGT", 8, 3, ["ggc"], [whole("gc", 3, 5)]) fails :wrong_case("ggc")
+  expect Rules.new("ACGT", 8, 9, [], [whole("", 3, 5)]) fails :distance_out_of_range(9)
+}
+
+fn refusal(rules: Rules, issued: [Text], candidate: Str) -> Refusal? {
+  var set = CodeSet.new(issued)
+  set.add(rules, candidate) catch e {
+    expect set.codes == issued
+    return e
+  }
+
+  expect set.codes == issued + [candidate]
+  none
+}
+
+fn answer(also_issued: List<Text>, candidate: Str) -> Text {
+  issued: List<Text> = ["ACGTACGT", "ATATATAT"]
+  "{refusal(balanced(), issued + also_issued, candidate) else return "added"}"
+}
+
+test answer {
+  [], "ATATACGC"           => "added"
+  [], "ATCGCGAC"           => "added"
+  [], "ATATATGC"           => "it misses quota 0, with a count of 2"
+  [], "GGCGCCAC"           => "it misses quota 0, with a count of 7"
+  [], "GGATCATC"           => "it misses quota 1, with a count of 2"
+  [], "ATAT"               => "it has 4 symbols"
+  [], "ATATATAN"           => "N isn't in the alphabet"
+  [], "AAATATAT"           => "it has the forbidden run AAA"
+  [], "ACGTACGA"           => "its distance from code 0 is only 1"
+  ["acgtacgt"], "ATGCGCGC" => "it misses quota 0, with a count of 6"
+  ["acgtacgt"], "ATCGCGAC" => "code 2 has a letter in the wrong case"
+}
+
+test "a symbol that's in a group twice counts once" {
+  expect refusal(tag_rules([whole("GC", 3, 5), whole("GGC", 3, 5)]), [], "ATCGCGAC") is none
+}
+
+test "positions count symbols, and not bytes" {
+  rules = Rules.new("aé😀", length: 3, distance: 1, quotas: [part("é", 1, 1, 1, 1)])
+  expect refusal(rules, [], "😀éa") is none
+  expect refusal(rules, [], "é😀a") == :missed_quota(place: 0, count: 0)
+}
+
+test "a new code keeps its distance from an issued one that misses a quota" {
+  expect refusal(balanced(), ["ATATATGC"], "ATATACGC") == :too_close(id: 0, distance: 1)
+}
+
+test "a candidate is refused for the first quota that the model says it misses" (seed: Int) {
+  var rng = random.new(seed)
+  quotas = model.some_quotas("aé😀", 4, edit rng)
+  rules = Rules.new("aé😀", length: 4, distance: 1, quotas: quotas)
+  for word in model.all_words("aé😀", 4) {
+    match quotas.find_where(quota => not model.meets(quota, word)) {
+      some(place) => {
+        expect refusal(rules, [], word)
+          == :missed_quota(place, model.count_for(quotas[place], word))
+      }
+      none => { expect refusal(rules, [], word) is none }
+    }
+  }
+}
