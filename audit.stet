@@ -1,6 +1,32 @@
-// Finds the codes in a set that are easiest to confuse.
+// Finds the codes in a set that miss some rules, or are easiest to confuse.
 
 part of labels
+
+// A code that misses some rules, and the reason that `add` would refuse it for.
+pub data Misfit { id: Size, reason: Refusal }
+
+// Returns every code that misses the rules' length, symbols, runs or quotas, in order of their ids.
+// Distance plays no part, and a code in the wrong case is listed for its own first fault.
+pub fn CodeSet.misfits(self, rules: Rules) -> List<Misfit> {
+  claim every id, code in @codes {
+    code_rules.is_well_spelled(rules, code) != any misfit in result { misfit.id == id }
+  }
+
+  claim every misfit in result {
+    misfit.id < @codes.size and code_rules.is_misspelling(misfit.reason, rules, @codes[misfit.id])
+  }
+
+  claim every j in 0..result.size {
+    every i in 0..j { result[i].id < result[j].id }
+  }
+
+  var misfits = List<Misfit>()
+  for id, code in @codes {
+    code_rules.check_spelling(rules, code) catch reason { misfits.push(Misfit { id, reason }) }
+  }
+
+  misfits
+}
 
 // Two codes by their ids, the earlier one first.
 pub data Pair { first: Size, second: Size, distance: Size }

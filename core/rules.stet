@@ -140,12 +140,17 @@ spec fn is_well_spelled_but_for_quotas(rules: Rules, code: Str) -> Bool {
     and every run in rules.forbidden { not code.contains(run) }
 }
 
-// The code really has this fault. A quota is only named if nothing before it is missed.
+// The code really has this fault, and none of an earlier kind.
 pub spec fn is_misspelling(why: Refusal, rules: Rules, code: Str) -> Bool {
   match why {
     :wrong_length(length) => length == symbols(code).size and length != rules.length
-    :unknown_symbol(symbol) => symbols(code).has(symbol) and not rules.alphabet.has(symbol)
-    :forbidden_run(run) => rules.forbidden.has(run) and code.contains(run)
+    :unknown_symbol(symbol) => symbols(code).size == rules.length
+      and symbols(code).has(symbol)
+      and not rules.alphabet.has(symbol)
+    :forbidden_run(run) => symbols(code).size == rules.length
+      and (every symbol in symbols(code) { rules.alphabet.has(symbol) })
+      and rules.forbidden.has(run)
+      and code.contains(run)
     :missed_quota(place, count) => is_well_spelled_but_for_quotas(rules, code)
       and place < rules.quotas.size
       and count == counted(rules.quotas[place], symbols(code))

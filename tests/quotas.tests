@@ -1,6 +1,6 @@
-import labels { CodeSet, InvalidRules, Quota, Refusal, Rules, Stretch }
+import labels { CodeSet, InvalidRules, Misfit, Quota, Refusal, Rules, Stretch }
 import random
-import ./model
+import ./model { Codes, Constraints, spelled }
 
 fn whole(group: Str, least: Int, most: Int) -> Quota { Quota { group, least, most } }
 
@@ -114,4 +114,38 @@ test "a candidate is refused for the first quota that the model says it misses" 
       none => { expect refusal(rules, [], word) is none }
     }
   }
+}
+
+test "an audit lists the codes that miss the rules, which still read as they did" {
+  set = CodeSet.new([
+    "ACGTACGT", "ATATATAT", "ACGT", "acgtacgt", "GGATCATC", "AAATATAT", "ACGTACGT",
+  ])
+  expect set.misfits(balanced()) == [
+    Misfit { id: 1, reason: :missed_quota(place: 0, count: 0) },
+    Misfit { id: 2, reason: :wrong_length(4) },
+    Misfit { id: 3, reason: :unknown_symbol('a') },
+    Misfit { id: 4, reason: :missed_quota(place: 1, count: 2) },
+    Misfit { id: 5, reason: :forbidden_run("AAA") },
+  ]
+
+  expect set.read("ATATATATGG") is :found(tag) and tag.id == 1 and tag.repairs.is_empty()
+  expect CodeSet.new().misfits(balanced()).is_empty()
+}
+
+test "an audit lists what the model wouldn't allow, with a candidate's reasons" (
+  issued: Codes,
+  seed: Int,
+) {
+  var rng = random.new(seed)
+  quotas = model.some_quotas("aé", 3, edit rng)
+  wanted = Constraints { alphabet: "aé", length: 3, distance: 3, forbidden: ["éé", "aé"], quotas }
+  rules = Rules.new(wanted.alphabet, wanted.length, wanted.distance, wanted.forbidden, quotas)
+  codes = issued.map(spelled) + model.all_words("aéA", 3)
+  var expected = List<Misfit>()
+  for id, code in codes {
+    if wanted.allow(code, []) { continue }
+    expected.push(Misfit { id, reason: refusal(rules, [], code) else panic("{code} was added") })
+  }
+
+  expect CodeSet.new(codes).misfits(rules) == expected
 }
