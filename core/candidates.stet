@@ -1,8 +1,8 @@
 // Proposes new codes. Nothing here is trusted, since a set checks each candidate for itself.
 //
-// A candidate stops short where forbidden runs, or in a sweep the set's codes, leave it no way on.
-// It's still proposed, and refused, so that dead ends count against the caller's limit like any
-// other failed try.
+// A candidate stops short where forbidden runs, or in a sweep a quota or the set's codes, leave it
+// no way on. It's still proposed, and refused, so that dead ends count against the caller's limit
+// like any other failed try.
 
 // labels.stet asks this too, but `stet add` only rules out this file's guards if it's said here.
 must not panic
@@ -13,6 +13,7 @@ import random
 import ./edits as lemmas { edits_to_start, separation, symbols }
 import ./index { Index }
 import ./order { is_start, place, word_count, words_before, words_through }
+import ./quotas
 import ./rules { Rules, is_well_spelled }
 import ./texts { encoded }
 
@@ -31,8 +32,8 @@ pub fn draw(rules: Rules, edit rng: random.Rng) -> Text {
   candidate
 }
 
-// Goes through every word in the alphabet's order. If a start has a forbidden run, or is crowded
-// out by a code, it stands for all the words that have it.
+// Goes through every word in the alphabet's order. If a start has a forbidden run, can't meet a
+// quota, or is crowded out by a code, it stands for all the words that have it.
 pub type Sweep {
   // The start of the next word, as positions in the alphabet. It's empty at the end.
   picks: List<Size>,
@@ -78,6 +79,7 @@ pub fn Sweep.next(edit self, rules: Rules, codes: Index) -> Text? {
   proof texts.symbols_decide_the_bytes(candidate, order.spelled(rules, @picks))
   while @picks.size < rules.length
       and not ends_in_run(rules, candidate)
+      and not misses_a_quota(rules, start)
       and not is_crowded_out(rules, codes, start) {
     invariant words_before(rules, @picks) <= from < words_through(rules, @picks)
     invariant words_before(rules, @picks) == from or any_crowds_out(rules, codes.words, start)
@@ -163,6 +165,10 @@ pub spec fn is_only_code(
       word == candidate or any code in codes { separation(code, symbols(word)) < rules.distance }
     }
   }
+}
+
+fn misses_a_quota(rules: Rules, start: [Char]) -> Bool {
+  rules.quotas.any(quota => quotas.rules_out(quota, start, rules.length))
 }
 
 fn ends_in_run(rules: Rules, text: Str) -> Bool { rules.forbidden.any(run => text.ends_with(run)) }

@@ -12,6 +12,21 @@ expect swept(Rules.new("ba", 3, 1, ["bb"])) == ["bb", "bab", "baa", "abb", "aba"
 expect swept(Rules.new("ab", 3, 3), ["aaa"]) == ["a", "ba", "bba", "bbb"]
 expect swept(Rules.new("ab", 3, 1), ["ab"]) == ["aaa", "aab", "ab", "baa", "bab", "bba", "bbb"]
 
+test "a sweep stops at a start that has too many from a group, or too few positions left" {
+  expect swept(Rules.new("ab", 4, 1, [], [quotas.Quota { group: "a", least: 1, most: 1 }]))
+    == ["aa", "aba", "abba", "abbb", "baa", "baba", "babb", "bbaa", "bbab", "bbba", "bbbb"]
+
+  middle = quotas.Quota {
+    group: "b",
+    least: 2,
+    most: 2,
+    stretch: quotas.Stretch { first: 1, last: 2 },
+  }
+
+  expect swept(Rules.new("ab", 4, 1, [], [middle]))
+    == ["aa", "aba", "abba", "abbb", "ba", "bba", "bbba", "bbbb"]
+}
+
 test "a sweep leaves a start as soon as a new code crowds it out" {
   rules = Rules.new("abc", 4, 4)
   var sweep = Sweep.new(), codes = Index.new()

@@ -68,6 +68,25 @@ pub fn count(quota: Quota, word: [Char]) -> Size {
   total
 }
 
+// Returns whether a start has too many symbols from the group, or too few positions left for them.
+pub fn rules_out(quota: Quota, start: [Char], length: Size) -> Bool {
+  proved require has_sound_stretch(quota, length)
+
+  stretch = stretch_of(quota, length)
+  left = max(stretch.last + 1 - max(stretch.first, start.size), 0)
+  so_far = count(quota, start)
+  so_far > quota.most or so_far + left < quota.least
+}
+
+// Returns whether the group has every symbol, and the most is too low for that. It's the only way
+// for one quota to rule out every word.
+pub fn rules_out_all(quota: Quota, alphabet: [Char], length: Size) -> Bool {
+  proved require has_sound_stretch(quota, length)
+
+  stretch = stretch_of(quota, length)
+  quota.most <= stretch.last - stretch.first and alphabet.all(symbol => is_in_group(quota, symbol))
+}
+
 pub fn is_in_group(quota: Quota, symbol: Char) -> Bool {
   claim result == symbols(quota.group).has(symbol)
 

@@ -104,7 +104,8 @@ fn checked_extension(
   search: Search,
 ) -> (List<Text>, Cause?) {
   var codes = copy issued, set = CodeSet.new(issued)
-  rules = Rules.new(wanted.alphabet, wanted.length, wanted.distance, wanted.forbidden)
+  rules =
+    Rules.new(wanted.alphabet, wanted.length, wanted.distance, wanted.forbidden, wanted.quotas)
   outcome: (List<Text>, Size, Cause?) = match set.extend(rules, count, search) {
     :complete(added) => (added, 0, none)
     :shortfall(added, missing, cause) => (added, missing, some(cause))
@@ -155,6 +156,7 @@ table Space | alphabet: Str | longest: Size {
 }
 
 // Short runs and codes from the alphabet itself are the ones that get in the way.
+// A test that calls this is run both with quotas and without.
 fn crowded(space: Space, edit rng: random.Rng) -> (List<Text>, Constraints) {
   length = 1 + rng.below(space.longest)
   var issued = List<Text>(), forbidden = List<Text>()
@@ -165,7 +167,8 @@ fn crowded(space: Space, edit rng: random.Rng) -> (List<Text>, Constraints) {
   for _ in 0..rng.below(4) { forbidden.push(some_word(space, 1 + rng.below(3), edit rng)) }
 
   distance = 1 + rng.below(length)
-  (issued, Constraints { alphabet: space.alphabet, length, distance, forbidden })
+  quotas = if each(false, true) { model.some_quotas(space.alphabet, length, edit rng) } else { [] }
+  (issued, Constraints { alphabet: space.alphabet, length, distance, forbidden, quotas })
 }
 
 fn some_word(space: Space, length: Size, edit rng: random.Rng) -> Text {
@@ -187,7 +190,8 @@ test "any alphabet and length give as many codes as packing in order would" (
 test "asking for more codes never gives fewer" (space: Space, seed: Int) {
   var rng = random.new(seed), most = 0
   (issued, wanted) = crowded(space, edit rng)
-  rules = Rules.new(wanted.alphabet, wanted.length, wanted.distance, wanted.forbidden)
+  rules =
+    Rules.new(wanted.alphabet, wanted.length, wanted.distance, wanted.forbidden, wanted.quotas)
   for count in 1..=30 {
     var set = CodeSet.new(issued)
     _ = set.extend(rules, count, Search { seed })

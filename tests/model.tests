@@ -165,7 +165,9 @@ pub fn Constraints.pack(self, codes: [Text], count: Size) -> List<Text> {
 // be for a code is a symbol that it doesn't have, and no test has a code with a "?".
 fn Constraints.rule_out(self, start: Str, codes: [Text]) -> Bool {
   farthest = start + "?".repeat(@length - start.char_count())
+  rests = all_words(@alphabet, @length - start.char_count())
   @forbidden.any(run => start.contains(run))
+    or @quotas.any(quota => not rests.any(rest => meets(quota, start + rest)))
     or codes.any(code => distance(code, farthest) < @distance)
 }
 

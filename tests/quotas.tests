@@ -1,4 +1,4 @@
-import labels { CodeSet, InvalidRules, Misfit, Quota, Refusal, Rules, Stretch }
+import labels { CodeSet, InvalidRules, Misfit, Quota, Refusal, Rules, Search, Stretch }
 import random
 import ./model { Codes, Constraints, spelled }
 
@@ -148,4 +148,35 @@ test "an audit lists what the model wouldn't allow, with a candidate's reasons" 
   }
 
   expect CodeSet.new(codes).misfits(rules) == expected
+}
+
+test "quotas that few words meet, or none, end in no room" {
+  var set = CodeSet.new()
+  expect set.extend(Rules.new("AB", 4, 1, ["AA"], [whole("A", 2, 4)]), 5)
+    == :shortfall(set.codes, missing: 2, cause: :no_room)
+  expect set.codes.sorted() == ["ABAB", "ABBA", "BABA"]
+
+  var empty = CodeSet.new()
+  clashing = Rules.new("ACGT", 6, 3, quotas: [whole("GC", 4, 6), whole("AT", 4, 6)])
+  expect empty.extend(clashing, 1) == :shortfall([], missing: 1, cause: :no_room)
+}
+
+test "a quota that rules out every word leaves no room, however low the limit" {
+  quota = each(whole("TGCA", 0, 29), part("ACGT", 0, 0, 29, 29))
+  var set = CodeSet.new()
+  expect set.extend(Rules.new("ACGT", 30, 1, quotas: [quota]), 1, Search { max_refusals: 0 })
+    == :shortfall([], missing: 1, cause: :no_room)
+}
+
+test "a tight quota doesn't use up the search" {
+  rules = Rules.new("ACGT", length: 30, distance: 1, quotas: [whole(each("A", "T"), 29, 30)])
+  var set = CodeSet.new()
+  expect set.extend(rules, 100, Search { max_refusals: 10_000 })
+    == :shortfall(set.codes, missing: 9, cause: :no_room)
+  expect set.codes.size == 91
+}
+
+test "empty quotas give the codes that the seed has always given" {
+  var set = CodeSet.new()
+  expect set.extend(tag_rules([]), 3) == :complete(["GGACGTCG", "TTAAGCCG", "GTTACTAT"])
 }
