@@ -12,12 +12,14 @@ part proofs/candidates
 import random
 import ./edits as lemmas { edits_to_start, separation, symbols }
 import ./index { Index }
+import ./mending
 import ./order { is_start, place, word_count, words_before, words_through }
 import ./quotas
 import ./rules { Rules, is_well_spelled }
 import ./texts { encoded }
 
-// Picks each symbol evenly from those that don't complete a forbidden run.
+// Picks each symbol evenly from those that don't complete a forbidden run, and then mends a word
+// that misses a quota.
 pub fn draw(rules: Rules, edit rng: random.Rng) -> Text {
   var candidate = ""
   for _ in 0..rules.length {
@@ -26,10 +28,13 @@ pub fn draw(rules: Rules, edit rng: random.Rng) -> Text {
 
     _ = candidate.pop()
     allowed = rules.alphabet.filter(symbol => not ends_in_run(rules, "{candidate}{symbol}"))
-    candidate.push_char(rng.choice(allowed) else break)
+    candidate.push_char(rng.choice(allowed) else return candidate)
   }
 
-  candidate
+  if rules.quotas.is_empty() { return candidate }
+  var word = candidate.char_list()
+  mending.mend(rules, edit word, edit rng)
+  Text.from_chars(word)
 }
 
 // Goes through every word in the alphabet's order. If a start has a forbidden run, can't meet a

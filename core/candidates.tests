@@ -62,6 +62,61 @@ test "draws use every symbol that's allowed about as often" {
   }
 }
 
+fn quota(group: Str, least: Int, most: Int, stretch: quotas.Stretch? = none) -> quotas.Quota {
+  quotas.Quota { group, least, most, stretch }
+}
+
+// Returns those of 2,000 draws that meet the rules.
+fn good_draws(rules: Rules) -> List<Text> {
+  wanted = model.Constraints {
+    alphabet: Text.from_chars(rules.alphabet),
+    length: rules.length,
+    distance: rules.distance,
+    forbidden: rules.forbidden,
+    quotas: rules.quotas,
+  }
+
+  var rng = random.new(1)
+  List.filled_by(2000, _ => draw(rules, edit rng)).filter(word => wanted.allow(word, []))
+}
+
+// Each count should be near 250. The second quota says nothing new, and mustn't tip the balance.
+test "draws put a group in every position about as often" {
+  (rare, common) = each(("a", "bcdé"), ("bcdé", "a"))
+  both = [quota(rare, 1, 1), quota(common, 7, 7)]
+  words = good_draws(Rules.new("abcdé", 8, 1, [], both[..each(1, 2)]))
+  expect words.size == 2000
+  for at in 0..8 {
+    expect 200 <= words.count(word => rare.char_list().has(word.char_list()[at])) <= 300
+  }
+}
+
+test "draws have every count that a quota allows" {
+  words = good_draws(Rules.new("ACGT", 8, 1, [], [quota("GC", 3, 5)]))
+  for count in 3..=5 {
+    expect words.count(word => word.count("G") + word.count("C") == count) >= 500
+  }
+}
+
+test "a mended draw has no forbidden run" {
+  runs: List<Text> = ["GG", "CCC", "GCAG"]
+  rules = Rules.new("ACGT", 20, 1, runs, [quota("GC", 16, 16)])
+  var rng = random.new(1)
+  for _ in 0..500 {
+    word = draw(rules, edit rng)
+    expect not runs.any(run => word.contains(run))
+  }
+
+  expect good_draws(rules).size >= 1800
+}
+
+// Moving an "a" to the end breaks two quotas before it mends one.
+test "most draws meet quotas that pull against each other" {
+  at_end = quota("a", 4, 4, quotas.Stretch { first: 8, last: 11 })
+  expect good_draws(Rules.new("abc", 12, 1, [], [quota("a", 4, 4), quota("bc", 8, 8), at_end])).size
+    >= 1800
+}
+
 test "a draw stops at a dead end" (seed: Int) {
   var rng = random.new(seed)
   expect draw(Rules.new("ab", 5, 1, ["a", "bbb"]), edit rng) == "bb"

@@ -1,0 +1,103 @@
+// Changes a random word until it meets the quotas. Nothing here is trusted, since a set checks each
+// candidate for itself.
+//
+// It picks each symbol again, and takes the positions in a random order. Steering a draw from left
+// to right would tend to bunch a group at one end.
+
+// labels.stet asks this too, but `stet add` only rules out this file's guards if it's said here.
+must not panic
+
+import random
+import ./quotas { Quota, Stretch }
+import ./rules { Rules }
+
+// A word that still misses a quota after this many passes is left to be refused. One is usually
+// enough, unless quotas pull against each other.
+const max_passes = 8
+
+pub fn mend(rules: Rules, edit word: List<Char>, edit rng: random.Rng) {
+  var tallies = rules.quotas.map(quota => Tally.new(quota, word))
+  var order = List<Size>.filled_by(word.size, at => at)
+  runs = rules.forbidden.map(run => run.char_list())
+  for _ in 0..max_passes {
+    if tallies.all(tally => tally.is_met()) { return }
+    rng.shuffle(edit order)
+    for at in order {
+      for edit tally in tallies { tally.count -= tally.share(at, word[at]) }
+      choices = best_symbols(rules.alphabet, tallies, at, banned: completing(runs, word, at))
+      if rng.choice(choices) is some(symbol) { word[at] = symbol }
+      for edit tally in tallies { tally.count += tally.share(at, word[at]) }
+    }
+
+    for edit tally in tallies {
+      if not tally.is_met() { tally.weight *= 2.0 }
+    }
+  }
+}
+
+// How a word stands with one quota.
+type Tally {
+  group: Set<Char>,
+  least: Int,
+  most: Int,
+  stretch: Stretch,
+  count: Int,
+  // It grows while the quota is missed, until those that pull the other way have to give in.
+  weight: F64 = 1.0,
+}
+
+fn Tally.new(quota: Quota, word: [Char]) -> Tally {
+  Tally {
+    group: Set.of(quota.group.char_list()),
+    least: quota.least,
+    most: quota.most,
+    stretch: quotas.stretch_of(quota, word.size),
+    count: quotas.count(quota, word),
+  }
+}
+
+fn Tally.is_met(self) -> Bool { @least <= @count <= @most }
+
+fn Tally.covers(self, at: Size) -> Bool { @stretch.first <= at <= @stretch.last }
+
+// What this symbol adds to the count, at this position.
+fn Tally.share(self, at: Size, symbol: Char) -> Int { Int(@covers(at) and @group.has(symbol)) }
+
+// Returns the symbols that would do the quotas most good at a position that the tallies leave out.
+fn best_symbols(alphabet: [Char], tallies: [Tally], at: Size, banned: [Char]) -> List<Char> {
+  var best = List<Char>(), highest = -F64.infinity()
+  for symbol in alphabet {
+    if banned.has(symbol) { continue }
+    var gain = 0.0
+    for tally in tallies {
+      if tally.share(at, symbol) == 0 { continue }
+      if tally.count < tally.least { gain += tally.weight }
+      if tally.count >= tally.most { gain -= tally.weight }
+    }
+
+    if gain > highest {
+      best.clear()
+      highest = gain
+    }
+
+    if gain == highest { best.push(symbol) }
+  }
+
+  best
+}
+
+// Returns the symbols that would complete a forbidden run at this position.
+fn completing(runs: [List<Char>], word: [Char], at: Size) -> List<Char> {
+  proved require at < word.size
+
+  var found = List<Char>()
+  for run in runs {
+    for offset, symbol in run {
+      if word[..at].ends_with(run[..offset]) and word[at + 1..].starts_with(run[offset + 1..]) {
+        found.push(symbol)
+      }
+    }
+  }
+
+  found
+}

@@ -1,0 +1,71 @@
+// Checks how far the default search gets under quotas, and that it takes under 10 seconds.
+
+import labels { CodeSet, Extension, Quota, Rules, Search, Stretch }
+
+const digits = "23456789"
+const letters = "ABCDEFGHJKMNPQRSTVWXYZ"
+
+fn main() {
+  tags_that_are_half_g_or_c()
+  pickup_codes_with_a_shape()
+  pickup_codes_with_one_letter()
+}
+
+fn tags_that_are_half_g_or_c() {
+  half = Quota { group: "GC", least: 4, most: 4 }
+  rules = Rules.new("ACGT", length: 8, distance: 3, labels.repeats("ACGT", 3), [half])
+  :complete(tags) = extended(rules, 190) else panic("190 tags fit")
+  :shortfall(packed, _, :no_room) = extended(rules, 384) else panic("384 tags don't fit")
+  if packed.size < 193 { panic("193 tags fit, but got {packed.size}") }
+  for tag in tags + packed {
+    if tag.count("G") + tag.count("C") != 4 { panic("{tag} isn't half G or C") }
+  }
+}
+
+fn pickup_codes_with_a_shape() {
+  shape = [
+    Quota { group: letters, least: 2, most: 2, stretch: Stretch { first: 0, last: 1 } },
+    Quota { group: digits, least: 6, most: 6, stretch: Stretch { first: 2, last: 7 } },
+  ]
+
+  for codes in pickup_codes(shape) {
+    if not codes.all(code => shape_of(code) == "LLDDDDDD") { panic("a code has the wrong shape") }
+    for letter in letters.bytes {
+      count = codes.count(code => code[0] == letter)
+      if count < 40 { panic("only {count} codes begin with {Char(letter)}") }
+    }
+  }
+}
+
+fn pickup_codes_with_one_letter() {
+  for codes in pickup_codes([Quota { group: letters, least: 1, most: 1 }]) {
+    if not codes.all(code => shape_of(code).count("L") == 1) { panic("a code hasn't one letter") }
+    for at in 0..8 {
+      count = codes.count(code => letters.has(code[at]))
+      if count < 150 { panic("only {count} codes have their letter at {at}") }
+    }
+  }
+}
+
+fn shape_of(code: Str) -> Text {
+  Text.from_chars(code.bytes.map(byte => if letters.has(byte) { 'L' } else { 'D' }))
+}
+
+// Returns 2,000 codes for each of two seeds.
+fn pickup_codes(quotas: [Quota]) -> List<List<Text>> {
+  rules = Rules.new(digits + letters, length: 8, distance: 3, quotas: quotas)
+  :complete(first) = extended(rules, 2000, Search { seed: 0 }) else panic("2,000 codes fit")
+  :complete(second) = extended(rules, 2000, Search { seed: 1 }) else panic("2,000 codes fit")
+  if first.sorted() == second.sorted() { panic("both seeds gave the same codes") }
+  [first, second]
+}
+
+fn extended(rules: Rules, count: Size, search: Search = Search {}) -> Extension {
+  var set = CodeSet.new()
+  start = Clock.monotonic()
+  outcome = set.extend(rules, count, search)
+  time = Clock.monotonic() - start
+  Console.print("{set.codes.size} of {count} codes of {rules.length}: {time.ms()} ms")
+  if time > 10s { panic("the search took {time}") }
+  outcome
+}
