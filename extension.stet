@@ -95,8 +95,8 @@ pub fn CodeSet.extend(
   }
 }
 
-// Draws random candidates until `random_tries` of them have been refused. A sweep then finds the
-// gaps that are left, or shows that there are none.
+// Draws random candidates until at most `random_tries` of them have been refused. A sweep then
+// finds the gaps that are left, or shows that there are none.
 fn CodeSet.fill(edit self, rules: Rules, count: Size, search: Search, random_tries: Int) -> Cause? {
   proved require 0 <= random_tries <= min(word_count(rules), search.max_refusals / 2 + 1)
   claim is_extension(rules, old @codes, @codes)
@@ -117,12 +117,13 @@ fn CodeSet.fill(edit self, rules: Rules, count: Size, search: Search, random_tri
   // With one stream for a seed, a second call would begin by proposing the first one's codes.
   var rng = random.stream(search.seed, @codes.size), sweep = candidates.Sweep.new()
   var missing = count, refusals = 0
+  var tries = random_tries, scout = candidates.Sweep.new()
   while missing > 0 {
     invariant @codes.size + missing == old @codes.size + count
     invariant casing.are_right(rules.alphabet, @codes)
 
     // Past the random tries, each refusal is a word that the sweep has passed.
-    invariant refusals <= random_tries + sweep.passed(rules)
+    invariant refusals <= tries + sweep.passed(rules)
 
     // More codes only leave less room, so a word that couldn't join once never can.
     invariant is_full_up_to(rules, @codes, sweep.passed(rules))
@@ -131,7 +132,7 @@ fn CodeSet.fill(edit self, rules: Rules, count: Size, search: Search, random_tri
     spec earlier = @codes
     proof every_code_has_a_place(rules)
     if refusals > search.max_refusals { return :gave_up }
-    candidate = if refusals < random_tries {
+    candidate = if refusals < tries {
       candidates.draw(rules, edit rng)
     } else {
       sweep.next(rules, @index) else return :no_room
@@ -139,6 +140,13 @@ fn CodeSet.fill(edit self, rules: Rules, count: Size, search: Search, random_tri
 
     @add(rules, candidate) catch _ {
       refusals += 1
+
+      // Quotas can leave far fewer words than `random_share` counts on. A scout goes through those
+      // that are left, so that the random tries end after about a quarter as many refusals.
+      if refusals < tries and not rules.quotas.is_empty() and scout.ends_within(rules, steps: 4) {
+        tries = refusals
+      }
+
       continue
     }
 

@@ -111,6 +111,15 @@ pub fn Sweep.next(edit self, rules: Rules, codes: Index) -> Text? {
   candidate
 }
 
+// Takes some steps as if there were no codes, and returns whether that brought it to the end.
+pub fn Sweep.ends_within(edit self, rules: Rules, steps: Size) -> Bool {
+  proved require @suits(rules)
+  claim @suits(rules)
+
+  for _ in 0..steps { _ = @next(rules, Index.new()) }
+  @picks.is_empty()
+}
+
 // Drops the last pick for as long as the ones before it are crowded out already.
 fn Sweep.back_out(edit self, rules: Rules, codes: Index) {
   proved require @suits(rules) and not @picks.is_empty()

@@ -7,6 +7,7 @@ const letters = "ABCDEFGHJKMNPQRSTVWXYZ"
 
 fn main() {
   tags_that_are_half_g_or_c()
+  tags_that_are_almost_all_a()
   pickup_codes_with_a_shape()
   pickup_codes_with_one_letter()
 }
@@ -19,6 +20,14 @@ fn tags_that_are_half_g_or_c() {
   if packed.size < 193 { panic("193 tags fit, but got {packed.size}") }
   for tag in tags + packed {
     if tag.count("G") + tag.count("C") != 4 { panic("{tag} isn't half G or C") }
+  }
+}
+
+fn tags_that_are_almost_all_a() {
+  almost_all = Quota { group: "A", least: 29, most: 30 }
+  outcome = extended(Rules.new("ACGT", length: 30, distance: 1, quotas: [almost_all]), 100)
+  if not (outcome is :shortfall(added, 9, :no_room) and added.size == 91) {
+    panic("exactly 91 tags fit, but got {outcome}")
   }
 }
 

@@ -170,10 +170,30 @@ test "a quota that rules out every word leaves no room, however low the limit" {
 
 test "a tight quota doesn't use up the search" {
   rules = Rules.new("ACGT", length: 30, distance: 1, quotas: [whole(each("A", "T"), 29, 30)])
+  search = each(Search { max_refusals: 10_000 }, Search {})
   var set = CodeSet.new()
-  expect set.extend(rules, 100, Search { max_refusals: 10_000 })
-    == :shortfall(set.codes, missing: 9, cause: :no_room)
+  expect set.extend(rules, 100, search) == :shortfall(set.codes, missing: 9, cause: :no_room)
   expect set.codes.size == 91
+}
+
+// The sweep would give the same codes for each seed, and more of them would differ near the end.
+test "codes under a tight quota still vary with the seed" {
+  rules = Rules.new("ACGT", length: 30, distance: 1, quotas: [whole("A", 29, 30)])
+  var first = CodeSet.new(), second = CodeSet.new()
+  expect first.extend(rules, 60, Search { seed: 0 }) is :complete(_)
+  expect second.extend(rules, 60, Search { seed: 1 }) is :complete(_)
+  expect first.codes.sorted() != second.codes.sorted()
+  for set in [first, second] {
+    expect 20 <= set.codes.count(code => code.starts_with("A".repeat(15))) <= 40
+  }
+}
+
+// A million random tries would be far over a test's time limit.
+test "a shape that can't be met soon ends in no room" {
+  shape = [part("ABCDEFGH", 2, 2, 0, 1), whole("23456789", 7, 7)]
+  var set = CodeSet.new()
+  expect set.extend(Rules.new("23456789ABCDEFGH", 8, 3, quotas: shape), 1)
+    == :shortfall([], missing: 1, cause: :no_room)
 }
 
 test "empty quotas give the codes that the seed has always given" {
