@@ -110,8 +110,14 @@ fn CodeSet.fill(edit self, rules: Rules, count: Size, search: Search, random_tri
 
   // No code is farther from another than the shorter one's length.
   if @codes.any(code => code.char_count() < rules.distance) { return :no_room }
-  if rules.quotas.any(quota => quotas.rules_out_all(quota, rules.alphabet, rules.length)) {
-    return :no_room
+  for quota in rules.quotas {
+    if quotas.rules_out_all(quota, rules.alphabet, rules.length) {
+      prove every code: Text { not code_rules.is_well_spelled(rules, code) } by {
+        quotas.members_fill_the_stretch(quota, symbols(code))
+      }
+
+      return :no_room
+    }
   }
 
   // With one stream for a seed, a second call would begin by proposing the first one's codes.

@@ -182,6 +182,8 @@ pub spec fn is_only_code(
 }
 
 fn misses_a_quota(rules: Rules, start: [Char]) -> Bool {
+  claim result == any quota in rules.quotas { quotas.is_out_of_reach(quota, start, rules.length) }
+
   rules.quotas.any(quota => quotas.rules_out(quota, start, rules.length))
 }
 

@@ -8,6 +8,7 @@
 must not panic
 
 import random
+import ./edits { symbols }
 import ./quotas { Quota, Stretch }
 import ./rules { Rules }
 
@@ -20,12 +21,23 @@ pub fn mend(rules: Rules, edit word: List<Char>, edit rng: random.Rng) {
   var order = List<Size>.filled_by(word.size, at => at)
   runs = rules.forbidden.map(run => run.char_list())
   for _ in 0..max_passes {
+    invariant every tally in tallies { tally.describes(word) }
+
     if tallies.all(tally => tally.is_met()) { return }
     rng.shuffle(edit order)
     for at in order {
+      invariant every tally in tallies { tally.describes(word) }
+
+      spec before = word
       for edit tally in tallies { tally.count -= tally.share(at, word[at]) }
       choices = best_symbols(rules.alphabet, tallies, at, banned: completing(runs, word, at))
       if rng.choice(choices) is some(symbol) { word[at] = symbol }
+      prove every tally in tallies {
+        tally.count + tally.share(at, word[at]) == quotas.counted(tally.quota, word)
+      } by {
+        quotas.one_change(tally.quota, before, at, word[at])
+      }
+
       for edit tally in tallies { tally.count += tally.share(at, word[at]) }
     }
 
@@ -37,9 +49,8 @@ pub fn mend(rules: Rules, edit word: List<Char>, edit rng: random.Rng) {
 
 // How a word stands with one quota.
 type Tally {
+  quota: Quota,
   group: Set<Char>,
-  least: Int,
-  most: Int,
   stretch: Stretch,
   count: Int,
   // It grows while the quota is missed, until those that pull the other way have to give in.
@@ -48,15 +59,20 @@ type Tally {
 
 fn Tally.new(quota: Quota, word: [Char]) -> Tally {
   Tally {
+    quota,
     group: Set.of(quota.group.char_list()),
-    least: quota.least,
-    most: quota.most,
     stretch: quotas.stretch_of(quota, word.size),
     count: quotas.count(quota, word),
   }
 }
 
-fn Tally.is_met(self) -> Bool { @least <= @count <= @most }
+spec fn Tally.describes(self, word: [Char]) -> Bool {
+  @count == quotas.counted(@quota, word)
+    and @stretch == quotas.stretch_of(@quota, word.size)
+    and every symbol: Char { @group.has(symbol) == symbols(@quota.group).has(symbol) }
+}
+
+fn Tally.is_met(self) -> Bool { @quota.least <= @count <= @quota.most }
 
 fn Tally.covers(self, at: Size) -> Bool { @stretch.first <= at <= @stretch.last }
 
@@ -71,8 +87,8 @@ fn best_symbols(alphabet: [Char], tallies: [Tally], at: Size, banned: [Char]) ->
     var gain = 0.0
     for tally in tallies {
       if tally.share(at, symbol) == 0 { continue }
-      if tally.count < tally.least { gain += tally.weight }
-      if tally.count >= tally.most { gain -= tally.weight }
+      if tally.count < tally.quota.least { gain += tally.weight }
+      if tally.count >= tally.quota.most { gain -= tally.weight }
     }
 
     if gain > highest {

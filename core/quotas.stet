@@ -1,5 +1,7 @@
 // A quota limits how many of a code's symbols come from a group.
 
+part proofs/quotas
+
 import ./edits { symbols }
 
 // A code meets it if the number of its symbols in the stretch that are in the group is from `least`
@@ -71,6 +73,7 @@ pub fn count(quota: Quota, word: [Char]) -> Size {
 // Returns whether a start has too many symbols from the group, or too few positions left for them.
 pub fn rules_out(quota: Quota, start: [Char], length: Size) -> Bool {
   proved require has_sound_stretch(quota, length)
+  claim result == is_out_of_reach(quota, start, length)
 
   stretch = stretch_of(quota, length)
   left = max(stretch.last + 1 - max(stretch.first, start.size), 0)
@@ -82,6 +85,10 @@ pub fn rules_out(quota: Quota, start: [Char], length: Size) -> Bool {
 // for one quota to rule out every word.
 pub fn rules_out_all(quota: Quota, alphabet: [Char], length: Size) -> Bool {
   proved require has_sound_stretch(quota, length)
+  claim if result {
+    quota.most < room(quota, 0, length)
+      and every symbol in alphabet { symbols(quota.group).has(symbol) }
+  }
 
   stretch = stretch_of(quota, length)
   quota.most <= stretch.last - stretch.first and alphabet.all(symbol => is_in_group(quota, symbol))
@@ -91,6 +98,8 @@ pub fn is_in_group(quota: Quota, symbol: Char) -> Bool {
   claim result == symbols(quota.group).has(symbol)
 
   for member in quota.group.chars {
+    invariant symbols(quota.group).has(symbol) == symbols(_rest).has(symbol)
+
     if member == symbol { return true }
   }
 
@@ -111,7 +120,21 @@ pub spec fn counted(quota: Quota, word: [Char]) -> Int {
   counted(quota, word[..at]) + Int(covers(quota, at) and symbols(quota.group).has(word[at]))
 }
 
-spec fn covers(quota: Quota, at: Int) -> Bool {
+pub spec fn is_out_of_reach(quota: Quota, start: [Char], length: Int) -> Bool {
+  counted(quota, start) > quota.most
+    or counted(quota, start) + room(quota, start.size, length) < quota.least
+}
+
+// How many of the positions in `from..to` are in the stretch.
+spec fn room(quota: Quota, from: Int, to: Int) -> Int {
+  if quota.stretch is some(stretch) {
+    max(min(stretch.last + 1, to) - max(stretch.first, from), 0)
+  } else {
+    max(to - from, 0)
+  }
+}
+
+pub spec fn covers(quota: Quota, at: Int) -> Bool {
   if quota.stretch is some(stretch) { stretch.first <= at <= stretch.last } else { true }
 }
 

@@ -1,7 +1,7 @@
 part of candidates
 
-// A candidate is a whole word, or else all the words under it share its forbidden run, or the code
-// that crowds it out.
+// A candidate is a whole word, or else all the words under it share its forbidden run, the quota
+// that it can't meet, or the code that crowds it out.
 proof fn a_finished_start_hides_no_code(
   rules: Rules,
   codes: [List<Char>],
@@ -11,6 +11,9 @@ proof fn a_finished_start_hides_no_code(
   require is_start(rules, start), candidate.bytes == encoded(order.spelled(rules, start))
   require start.size == rules.length
     or (any run in rules.forbidden { candidate.ends_with(run) })
+    or (any quota in rules.quotas {
+      quotas.is_out_of_reach(quota, order.spelled(rules, start), rules.length)
+    })
     or any_crowds_out(rules, codes, order.spelled(rules, start))
 
   spec from = words_before(rules, start)
@@ -31,6 +34,12 @@ proof fn a_finished_start_hides_no_code(
     }
 
     prove symbols(word)[..start.size] == order.spelled(rules, start)
+    prove every quota in rules.quotas {
+      not quotas.is_out_of_reach(quota, symbols(word)[..start.size], rules.length)
+    } by {
+      quotas.each_position_adds_at_most_one(quota, symbols(word), start.size)
+    }
+
     a_crowded_start_leaves_no_way_on(rules, codes, symbols(word), start.size)
   }
 }
