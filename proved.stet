@@ -2,7 +2,8 @@
 // This file is only here for its proofs, and users can't import it.
 
 import ./core/edits as lemmas { edits, symbols }
-import ./labels { CodeSet, Rules, distance }
+import ./core/quotas
+import ./labels { CodeSet, Quota, Rules, distance }
 
 pub type Slip = replaced(at: Size, by: Char) | added(at: Size, extra: Char) | lost(at: Size)
 
@@ -115,6 +116,29 @@ pub fn no_code_is_issued_in_two_cases(edit set: CodeSet, rules: Rules, candidate
 
   proof lemmas.a_word_is_no_edits_from_itself(symbols(candidate))
   set.add(rules, candidate)
+}
+
+// Whatever was issued before, an audit against the rules never lists a code that was added under
+// them.
+pub proof fn new_codes_pass_the_audit(set: CodeSet, rules: Rules, issued: [Text]) {
+  require labels.is_extension(rules, issued, set.codes)
+  claim every misfit in set.misfits(rules) { misfit.id < issued.size }
+}
+
+// A quota that asks for its whole stretch gets a symbol of its group in each of those positions,
+// and one that allows none gets none there.
+pub proof fn a_shape_is_kept(rules: Rules, code: Str, others: [Text], quota: Quota, at: Size) {
+  require labels.may_join(rules, code, others), rules.quotas.has(quota)
+  require quota.stretch is some(stretch) and stretch.first <= at <= stretch.last
+
+  spec is_member = symbols(quota.group).has(symbols(code)[at])
+  claim if quota.most == 0 { not is_member }
+  claim if quota.stretch is some(stretch) and quota.least > stretch.last - stretch.first {
+    is_member
+  }
+
+  quotas.each_position_adds_at_most_one(quota, symbols(code), at + 1)
+  quotas.each_position_adds_at_most_one(quota, symbols(code)[..at], 0)
 }
 
 spec fn look_alike(a: [Char], b: [Char]) -> Bool {
