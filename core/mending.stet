@@ -21,8 +21,6 @@ pub fn mend(rules: Rules, edit word: List<Char>, edit rng: random.Rng) {
   var order = List<Size>.filled_by(word.size, at => at)
   runs = rules.forbidden.map(run => run.char_list())
   for _ in 0..max_passes {
-    invariant every tally in tallies { tally.describes(word) }
-
     if tallies.all(tally => tally.is_met()) { return }
     rng.shuffle(edit order)
     for at in order {

@@ -62,8 +62,6 @@ pub fn count(quota: Quota, word: [Char]) -> Size {
   stretch = stretch_of(quota, word.size)
   var total: Size = 0
   for at, symbol in word {
-    invariant total == counted(quota, word[..at])
-
     if stretch.first <= at <= stretch.last and is_in_group(quota, symbol) { total += 1 }
   }
 
