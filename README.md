@@ -28,6 +28,41 @@ TTGACCAG [insert A at 3] GATTACA
 ```
 demo/main.stet is a longer example.
 
+## Quotas
+A quota says how many of a code's symbols may come from a group, in the whole code or in a stretch of it.
+
+```stet
+import my/labels { CodeSet, Quota, Rules, Stretch }
+
+fn main() {
+  // From 3 to 5 of a tag's 8 bases are G or C.
+  balanced = Quota { group: "GC", least: 3, most: 5 }
+  tag_rules = Rules.new("ACGT", length: 8, distance: 3, quotas: [balanced])
+  vendor = CodeSet.new(["ACGTACGT", "ATATATGC"])
+  for misfit in vendor.misfits(tag_rules) { Console.print("code {misfit.id}: {misfit.reason}") }
+
+  // A pickup code is two letters and then six digits.
+  (digits, letters) = ("23456789", "ABCDEFGHJKMNPQRSTVWXYZ")
+  shape = [
+    Quota { group: letters, least: 2, most: 2, stretch: Stretch { first: 0, last: 1 } },
+    Quota { group: digits, least: 6, most: 6, stretch: Stretch { first: 2, last: 7 } },
+  ]
+
+  pickup_rules = Rules.new(digits + letters, length: 8, distance: 3, quotas: shape)
+  var pickups = CodeSet.new()
+  Console.print("{pickups.extend(pickup_rules, 3)}")
+}
+```
+```text
+code 1: it misses quota 0, with a count of 2
+complete(["GE476245", "CF892857", "QP726839"])
+```
+Both ends of a quota and of a stretch are included, and a stretch counts symbols from 0. Groups and stretches may overlap. Issued codes needn't meet the quotas.
+
+`Rules.new` fails with `invalid_quota(place, fault)` for an empty group, a symbol from outside the alphabet, a stretch that's empty or not wholly inside the code, or a least that's negative, above the most or above the stretch's size. `add` fails with `missed_quota(place, count)`.
+
+**Quotas that no word can meet together are accepted,** and lead to a shortfall. The search in order looks at one quota at a time, so in a large space that may be `gave_up` and not `no_room`.
+
 ## Calls
 A *symbol* is one Unicode code point. A *slip* is one symbol that's replaced, added or lost. The *distance* between two codes is the fewest slips that turn either into a start of the other. Plain edit distance isn't enough, since the text after a code can stand in for what it lost. To correct n slips, ask for a distance of 2n + 1.
 
@@ -35,11 +70,12 @@ A *symbol* is one Unicode code point. A *slip* is one symbol that's replaced, ad
 |-|-|
 | `CodeSet.new(issued)` | Takes the codes that are in use, exactly as they are. It only refuses an empty one. |
 | `set.codes` | Lists the codes in the order of their issue. A code's id is its position. Save this list to keep the set. |
-| `Rules.new(alphabet, length, distance, forbidden)` | Says what new codes have to be like. `repeats(alphabet, 3)` lists the runs AAA, CCC and so on. |
+| `Rules.new(alphabet, length, distance, forbidden, quotas)` | Says what new codes have to be like. `repeats(alphabet, 3)` lists the runs AAA, CCC and so on. |
 | `set.extend(rules, count, search)` | Adds `count` generated codes, or reports a shortfall and keeps those that it found. The optional `Search { seed, max_refusals }` picks other codes, or sets how long it tries. |
 | `set.add(rules, candidate)` | Adds a code of your own, or fails with the reason. |
 | `set.radius()` | Returns how many slips are always corrected. It's none if the set is empty, or if one code starts with another. |
-| `set.closest_pairs()`, `set.pairs_within(limit)` | Audit the set. `distance(a, b)` measures any two texts. |
+| `set.closest_pairs()`, `set.pairs_within(limit)` | Audit the set's pairs. `distance(a, b)` measures any two texts. |
+| `set.misfits(rules)` | Audits the set against rules. It lists the `id` of each code that misses their length, symbols, runs or quotas, with the `reason` that `add` would give. Distance plays no part. |
 | `set.read(sequence)` | Finds the code at the start of a sequence of any length. |
 
 | A reading | Means |
@@ -49,7 +85,7 @@ A *symbol* is one Unicode code point. A *slip* is one symbol that's replaced, ad
 | `ambiguous(ids, slips)` | These codes are equally close. |
 | `no_codes` | The set is empty. |
 
-A match has the `id`, the `code`, the `repairs` and `remainder_start`. Positions are byte offsets in the sequence.
+A match has the `id`, the `code`, the `repairs` and `remainder_start`. Its positions are byte offsets in the sequence.
 
 - **The code can be certain when its end isn't.** If ACGT is read as ACGxy, its T was either replaced or lost. `remainder_start` is the end that's nearest the code's length, and the earlier of two. `other_remainder_starts` lists only the ends that take as few repairs as that one, so the true end may be in neither. Some slips leave no trace at all, as when the T is lost and the remainder begins with a T.
 - **Damage beyond the radius can look like another code,** which is then found. So can a sequence that has no code at all. No reader could tell.
@@ -58,7 +94,7 @@ A match has the `id`, the `code`, the `repairs` and `remainder_start`. Positions
 - **The radius comes from the set's codes alone,** and not from the distance that you asked for. So a small set accepts more damage, and more noise. If you want less, look at the number of `repairs`.
 - **Some emoji and accents are several symbols.** An alphabet with ❤️, or with a letter and a separate accent, gains an invisible symbol, and its codes can look too short.
 - **The wrong case is refused.** A letter is in the wrong case if the alphabet lacks it but has its other case. With ACGT, `Rules.new` refuses the run "ggc". While the set has the code "acgt", `add` refuses and `extend` adds nothing. Each says `wrong_case`, with the first such run or id. **That only covers A to Z and a to z,** so with the alphabet ÉÀ, "éé" is just a text of other symbols, and protects nothing. Making a set, reading, auditing and the distance always tell the cases apart.
-- **`extend` needn't find the largest set there is.** It tries random codes, and then goes through the words in order, refusing at once all those with a start that's ruled out. A shortfall of `no_room` means that no code fits beside those that the set now has, though a cleverer choice from the start might have fitted more. `gave_up` means that the search reached `max_refusals`, and many more codes may fit. A limit of twice the number of words is always enough to finish.
+- **`extend` needn't find the largest set there is.** It tries random codes, and then goes through the words in order, refusing at once all those with a start that's ruled out. A shortfall of `no_room` means that no code fits beside those that the set now has, though a cleverer choice from the start might have fitted more. `gave_up` means that the search reached `max_refusals`, and many more codes may fit. A limit of twice the number of words, counting those that runs and quotas forbid, is always enough to finish.
 - **Generated codes are no secret,** since the same set, rules and seed give the same ones. So keep used codes in the set, or they're likely to be issued again.
 
 ## What's proved
@@ -73,17 +109,19 @@ These hold for every set, alphabet and sequence.
 
 **Building**
 - Issued codes are never changed, dropped or moved.
-- `Rules.new` accepts exactly an alphabet that isn't empty and has no symbol twice, a distance from 1 to the length, a length of at most 2^56, and runs that aren't empty or in the wrong case. It says `wrong_case` only if nothing else is wrong, and names the first such run.
-- Every new code has the right length and symbols, has no forbidden run, and keeps the distance from every code before it. `add` accepts exactly such codes, unless the set has one in the wrong case. A refusal changes nothing, and its reason is true.
-- No code is added beside one that's in the wrong case. `add` names the first of those unless the candidate is misspelled, and so does `extend` unless the count is 0. So if the alphabet has no letter in both cases, `add` never accepts an earlier code in another case of A to Z.
+- `Rules.new` accepts exactly an alphabet that isn't empty and has no symbol twice, a distance from 1 to the length, a length of at most 2^56, runs that aren't empty or in the wrong case, and quotas with none of the four faults. It says `wrong_case` only if nothing but a quota is also wrong, and names the first such run. It says `invalid_quota` only if nothing else is wrong, and names the first such quota and its first fault.
+- Every new code has the right length and symbols, has no forbidden run, meets every quota, and keeps the distance from every code before it. `add` accepts exactly such codes, unless the set has one in the wrong case. A refusal changes nothing, and its reason is true. A quota is only named if the length, symbols and runs are right, and it's the first that's missed, with its true count.
+- If a quota asks for the whole of a stretch that you gave, each position there has a symbol of its group. If it allows none, none has.
+- No code is added beside one that's in the wrong case. `add` names the first of those unless the candidate is misspelled or misses a quota, and so does `extend` unless the count is 0. So if the alphabet has no letter in both cases, `add` never accepts an earlier code in another case of A to Z.
 - `extend` says `complete` only if it added as many codes as you asked for, and otherwise says how many are missing.
-- After `no_room`, no text at all could be added to the set under those rules.
+- After `no_room`, no text at all could be added to the set under those rules, quotas included.
 - `extend` only says `gave_up` if there are more words of that length than half of `max_refusals`, which by default is more than a million. Even then, none of the first `max_refusals / 2` words, in the alphabet's order, could still be added. It never says so beside a code that's shorter than the distance.
 
 **Measuring**
 - The distance is exactly the fewest slips that turn either text into a start of the other.
 - The radius is the most slips that are less than half the distance of the closest pair. A set whose codes were all added under the same rules, with a distance of 2n + 1, has a radius of at least n.
-- An audit lists all the closest pairs, or all within the limit, and no others, with their true distances. Each comes once, closest first and then in order of the ids.
+- `misfits` lists exactly the codes that miss the rules' length, symbols, runs or quotas, each once and in order of id. Each reason is true, and is the first of those four that the code misses. It never lists a code that was added under the same rules.
+- An audit of pairs lists all the closest pairs, or all within the limit, and no others, with their true distances. Each comes once, closest first and then in order of the ids.
 
 **No call panics or runs forever.** That doesn't limit its time or memory, and a huge length or count can exhaust either. A count or a limit is a `Size`, so passing a negative one panics in your own code. Some indexes are still checked at run time, though those checks are proved to pass.
 
@@ -91,8 +129,10 @@ The proofs take the claims of std and `random` as given.
 
 ## What's only tested
 Most of these are compared with the plain model in tests/model.tests.
-- How many codes `extend` fits. In small spaces it's tested to find at least as many as packing in the alphabet's order does, and never fewer when it's asked for more. With a low `max_refusals`, it's tested to get as far as a search that spends one refusal on each start that's ruled out. In a large space, the proofs only cover the first words, and finding codes past those is tested in test/default_search.stet and at the sizes below.
+- How many codes `extend` fits. In small spaces it's tested to find at least as many as packing in the alphabet's order does, and never fewer when it's asked for more. With a low `max_refusals`, it's tested to get as far as a search that spends one refusal on each start that's ruled out. In a large space, the proofs only cover the first words, and finding codes past those is tested in test/default_search.stet, in test/quotas.stet and at the sizes below.
 - That random codes vary with the seed and from one call to the next, and use the alphabet evenly. And that a set which is saved and loaded goes on to generate the same ones.
+- That random codes can be found under tight quotas, and spread over what those allow without bunching a group at one end. They aren't exactly even.
+- That `misfits` names the same symbol or run as `add` does, when a code has several that are wrong.
 - The runs that `repeats` lists.
 - Which of its other reasons `Rules.new` gives for a refusal, the id in an `EmptyCode`, and the wording of every message.
 - Which list of repairs is given when several are as short. Only a few examples fix that.
@@ -110,5 +150,7 @@ Sets are made for tens of thousands of codes. test/full_size.stet gave these tim
 | 10,000 of 6 from 30 symbols, distance 3 | 1.5 s | 1.1 s | 1.8 s | 45 µs |
 
 The first three columns grow almost with the square of the number of codes, so make a large set once and keep it. 100,000 codes of 16 take about a minute to build, and 5 to audit. A shortfall can take far longer than a success: finding that 3,784 codes of 10 fill ACGT takes 10 s, giving up on ACGT at length 60 and distance 40 takes 40 s, and asking for 100,000 of 6 from 30 symbols takes 15 minutes to give 57,000.
+
+Quotas add a few microseconds to each random candidate. 2,000 pickup codes of the shape above take 75 ms, 10,000 take 1.5 s and 50,000 take 2 minutes. `misfits` checks those 50,000 in 11 ms. Giving up on two quotas that clash, such as at least 5 letters and at least 5 digits in 8, takes about 20 s.
 
 Comparing two codes takes time and memory in proportion to the square of their length, and a step of `extend`'s search in order can take the cube: 2 s for codes of 1,000 at distance 600. The table's reads are within the radius. A sequence that's near no code takes longer, up to the cube of the length: about 1 ms for the third set, and up to 10 ms for the second and fourth.
