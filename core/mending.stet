@@ -24,6 +24,7 @@ pub fn mend(rules: Rules, edit word: List<Char>, edit rng: random.Rng) {
     if tallies.all(tally => tally.is_met()) { return }
     rng.shuffle(edit order)
     for at in order {
+      // Each count stays the word's own, which is why it can't overflow.
       invariant every tally in tallies { tally.describes(word) }
 
       spec before = word
