@@ -1,23 +1,26 @@
 # Notes
 
 ## Open questions
-None.
+1. What should happen when a code has a space or a hyphen of its own, such as an issued AB-CD? Skipping that hyphen would make a perfect AB-CD look damaged, or read as another code, against rules 3 and 5. So those rules win on just the sequences where they clash with skipping, as "Other rules" says. The cost is that if a set has both GE476245 and GE-476-245, the first can't be typed in those groups. Refusing such codes would be simpler, but the ticket leaves making a set and adding as they are.
 
 ## Rules that must always hold
 1. A code that I've issued is never changed, dropped or moved.
 2. Every new code has my length, uses only my alphabet, has no forbidden run, meets every quota, and is at least my distance from every other code.
 3. A code with no more slips than the reported radius reads back as that code, whatever follows it.
 4. The reader never guesses. If several codes are equally close, I'm told all of them.
-5. The repairs really turn what was read, up to the remainder, into the code, and no fewer would do.
+5. Apart from what was skipped, the repairs really turn what I gave, up to the remainder, into the code, and no fewer would do. Every offset is true of what I gave.
 6. If I get fewer codes than I asked for, I'm told so, and the cause that I'm given is true. I'm only told that there's no room if no other code would fit, quotas included.
 7. An audit of pairs shows every closest pair once, in order, with its true distance.
 8. No call panics or runs forever.
 9. No code is ever added beside one that's in the wrong case, and no rules have a run in the wrong case.
 10. An audit against rules lists exactly the codes that miss their length, symbols, runs or quotas, each with a true reason.
+11. Skipping changes neither the reading nor the speed of a sequence that has no space or hyphen.
 
 ## Other rules
 - A forbidden run is any piece of text that mustn't appear in a new code. A limit on repeats is a list of such pieces.
-- Spaces and hyphens in a sequence aren't skipped.
+- The reader skips gaps, which are plain spaces and plain hyphens, however many there are. A sequence gives the same kind of reading, code, ties and repairs as it would without them. A tab, an underscore or a longer dash is a slip. To every other call, a gap is a symbol like any other.
+- Offsets are bytes in the sequence as I gave it. A symbol that's replaced or removed is at its own offset. An insertion, the remainder and each other end come straight after the last symbol before them that wasn't skipped, or at 0. What's skipped doesn't count toward the length that the remainder's start is nearest to.
+- If some code has a gap of its own, that kind of gap is read as a symbol, all through the sequence, when doing so brings a code closer, and that code is then within the radius or closer than any code was. Where there's no radius, an undamaged code counts as within it. A kind of gap that no code has is always skipped.
 - A sequence may have symbols that are in no alphabet, such as N for an unreadable base. Each is a slip like any other.
 - Issued codes needn't meet the rules, and each call that adds codes may have different rules.
 - A code that was issued twice is kept twice. It's a pair at distance 0, and reads as ambiguous.
