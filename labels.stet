@@ -7,19 +7,19 @@ must not panic
 must terminate
 must be proved
 
-part audit, extension, reading, proofs/extension, proofs/reading
+part audit, extension, reading, proofs/extension
 
 import random
 import ./core/alignment
 import ./core/candidates
 import ./core/casing { Letters }
 import ./core/edits as lemmas { edits, edits_to_start, separation, symbols }
+import ./core/gaps as skipping { all_gaps }
 import ./core/index { Hit, Index }
 import ./core/order { place, word_count }
 import ./core/quotas
 import ./core/rules as code_rules
 import ./core/slips { Table }
-import ./core/texts
 
 // Codes in the order that they were issued. A code's id is its position, and never changes.
 pub type CodeSet {

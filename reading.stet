@@ -4,12 +4,15 @@ part of labels
 
 pub type Repair = alignment.Repair
 
+// Only claims need this, to say what a read skips.
+pub type Gaps = skipping.Gaps
+
 pub data Match {
   id: Size,
   code: Text,
   // The fewest steps that turn the start of the sequence into the code, from left to right.
   repairs: List<Repair>,
-  // The byte offset at which the rest of the sequence begins.
+  // The byte offset at which the rest of the sequence begins. A gap after the code is part of it.
   remainder_start: Size,
   // Other offsets that take as few repairs. A slip near a code's end can leave its end in doubt.
   other_remainder_starts: List<Size>,
@@ -24,55 +27,53 @@ pub type Reading =
   | ambiguous(ids: List<Size>, slips: Size)
   | no_codes
 
-// Finds the code that takes the fewest slips to turn into a start of the sequence. Only the first
-// symbols are looked at, so the sequence can be of any length.
+// Finds the code that takes the fewest slips to turn into a start of the sequence, skipping its
+// spaces and hyphens. Only the first symbols are looked at, so the sequence can be of any length.
 pub fn CodeSet.read(self, sequence: Str) -> Reading {
   claim never panics
   claim terminates
 
+  spec skipped = all_gaps
+
   // Damage within the radius always reads as the original.
   claim every id in 0..@codes.size {
-    if @radius() is some(radius) and @slips_from(id, sequence) <= radius {
+    if @radius() is some(radius) and @slips_from(id, sequence, skipped) <= radius {
       result is :found(closest) and closest.id == id
     }
   }
 
   claim match result {
     :found(closest) =>
-      @is_only_match(closest, sequence) and closest.repairs.size <= (@radius() else 0)
+      @is_only_match(closest, sequence, skipped) and closest.repairs.size <= (@radius() else 0)
     :beyond_radius(closest) =>
-      @is_only_match(closest, sequence) and closest.repairs.size > (@radius() else 0)
-    :ambiguous(ids, slips) => @are_tied(ids, slips, sequence)
+      @is_only_match(closest, sequence, skipped) and closest.repairs.size > (@radius() else 0)
+    :ambiguous(ids, slips) => @are_tied(ids, slips, sequence, skipped)
     :no_codes => @codes.is_empty()
   }
 
   claim if result is :found(closest) | :beyond_radius(closest) {
-    closest.restores_its_code(sequence) and closest.has_every_end(sequence)
+    closest.restores_its_code(sequence, skipped) and closest.has_every_end(sequence, skipped)
   }
 
   if @codes.is_empty() { return :no_codes }
-  hits = @nearest(sequence)
+  gaps = all_gaps
+  hits = @nearest(sequence, gaps)
   Hit { id, slips } = hits[0]
 
   // So if one code is within the radius, every other is beyond it.
   prove every i in 0..@codes.size {
     every j in 0..i {
-      @spacing <= @slips_from(j, sequence) + @slips_from(i, sequence)
+      @spacing <= @slips_from(j, sequence, gaps) + @slips_from(i, sequence, gaps)
     }
   } by {
-    lemmas.no_sequence_is_near_both(@index.words[j], @index.words[i], symbols(sequence))
+    lemmas.no_sequence_is_near_both(@index.words[j], @index.words[i], gaps.kept(sequence))
   }
 
   if hits.size > 1 {
     return :ambiguous(ids: hits.map(hit => hit.id).sorted(), slips)
   }
 
-  word = @index.words[id]
-  window = first_symbols(sequence, word.size + slips)
-  proof lemmas.far_symbols_dont_matter(word, symbols(sequence), window.size, slips)
-  aligned = alignment.align(word, window)
-  proof texts.text_is_its_symbols(@codes[id])
-  proof texts.a_start_is_encoded_first(symbols(sequence), window.size)
+  aligned = alignment.align(@index.words[id], sequence, gaps, slips)
   closest = Match {
     id,
     code: @codes[id],
@@ -81,13 +82,12 @@ pub fn CodeSet.read(self, sequence: Str) -> Reading {
     other_remainder_starts: aligned.other_ends,
   }
 
-  proof ends_hold_past_the_window(closest, sequence, window)
   if slips <= (@radius() else 0) { :found(closest) } else { :beyond_radius(closest) }
 }
 
 // Most reads have few slips, and a search with a low limit is far quicker, so the limit starts
 // at 0.
-fn CodeSet.nearest(self, sequence: Str) -> List<Hit> {
+fn CodeSet.nearest(self, sequence: Str, gaps: Gaps) -> List<Hit> {
   proved require not @codes.is_empty()
   claim not result.is_empty()
   claim every j in 0..result.size {
@@ -95,21 +95,22 @@ fn CodeSet.nearest(self, sequence: Str) -> List<Hit> {
   }
 
   claim every hit in result {
-    hit.id < @codes.size and hit.slips == @slips_from(hit.id, sequence) == result[0].slips
+    hit.id < @codes.size and hit.slips == @slips_from(hit.id, sequence, gaps) == result[0].slips
   }
 
   claim every id in 0..@codes.size {
-    @slips_from(id, sequence) > result[0].slips or any hit in result { hit.id == id }
+    @slips_from(id, sequence, gaps) > result[0].slips or any hit in result { hit.id == id }
   }
 
   for limit in 0..@longest + 1 {
-    invariant every id in 0..@codes.size { @slips_from(id, sequence) >= limit }
+    invariant every id in 0..@codes.size { @slips_from(id, sequence, gaps) >= limit }
 
-    window = first_symbols(sequence, @longest + limit)
+    window = gaps.first_symbols(sequence, @longest + limit)
     prove every id, word in @index.words {
-      min(edits_to_start(word, window), limit + 1) == min(@slips_from(id, sequence), limit + 1)
+      min(edits_to_start(word, window), limit + 1)
+        == min(@slips_from(id, sequence, gaps), limit + 1)
     } by {
-      lemmas.far_symbols_dont_matter(word, symbols(sequence), window.size, limit)
+      lemmas.far_symbols_dont_matter(word, gaps.kept(sequence), window.size, limit)
     }
 
     hits = @index.search(window, :reading, limit, :all)
@@ -119,71 +120,40 @@ fn CodeSet.nearest(self, sequence: Str) -> List<Hit> {
   panic("a code turns into the empty start by losing all of its symbols")
 }
 
-fn first_symbols(text: Str, count: Int) -> List<Char> {
-  claim result.is_prefix_of(symbols(text)) and result.size == min(max(count, 0), symbols(text).size)
-
-  var start = List<Char>()
-  for symbol in text.chars {
-    invariant start + symbols(_rest) == symbols(text) and start.size <= max(count, 0)
-
-    if start.size >= count { break }
-    start.push(symbol)
-  }
-
-  start
-}
-
-// The fewest slips that turn a code into a start of the sequence.
-pub spec fn CodeSet.slips_from(self, id: Int, sequence: Str) -> Int {
+// The fewest slips that turn a code into a start of the sequence, less the gaps.
+pub spec fn CodeSet.slips_from(self, id: Int, sequence: Str, gaps: Gaps) -> Int {
   require 0 <= id < @codes.size
 
-  edits_to_start(symbols(@codes[id]), symbols(sequence))
+  edits_to_start(symbols(@codes[id]), gaps.kept(sequence))
 }
 
 // Every other code is farther from the sequence than this one, which has the fewest repairs.
-pub spec fn CodeSet.is_only_match(self, closest: Match, sequence: Str) -> Bool {
+pub spec fn CodeSet.is_only_match(self, closest: Match, sequence: Str, gaps: Gaps) -> Bool {
   closest.id < @codes.size
     and closest.code == @codes[closest.id]
-    and closest.repairs.size == @slips_from(closest.id, sequence)
+    and closest.repairs.size == @slips_from(closest.id, sequence, gaps)
     and every id in 0..@codes.size {
-      id == closest.id or @slips_from(id, sequence) > closest.repairs.size
+      id == closest.id or @slips_from(id, sequence, gaps) > closest.repairs.size
     }
 }
 
-// Making the repairs turns the sequence, up to the remainder, into the code.
-pub spec fn Match.restores_its_code(self, sequence: Str) -> Bool {
-  @remainder_start <= sequence.size
-    and alignment.after_repairs(sequence.bytes[..@remainder_start], @repairs, 0)
-      == some(@code.bytes)
+// Apart from the gaps, making the repairs turns the sequence, up to the remainder, into the code.
+pub spec fn Match.restores_its_code(self, sequence: Str, gaps: Gaps) -> Bool {
+  alignment.after_repairs(sequence, gaps, @repairs, 0, @remainder_start) == some(symbols(@code))
 }
 
 // The remainder starts are exactly the places where the code can end with so few repairs. The one
 // that's given is preferred to the others, which are in order.
-pub spec fn Match.has_every_end(self, sequence: Str) -> Bool {
-  others = @other_remainder_starts
-  @can_end_at(@remainder_start, sequence)
-    and (every at in 0..=sequence.size {
-      not @can_end_at(at, sequence) or at == @remainder_start or others.has(at)
-    })
-    and (every at in others {
-      @can_end_at(at, sequence)
-        and alignment.is_preferred(
-          symbols(sequence[..@remainder_start]).size,
-          symbols(sequence[..at]).size,
-          symbols(@code).size,
-        )
-    })
-    and every i in 1..others.size { others[i - 1] < others[i] }
-}
-
-spec fn Match.can_end_at(self, at: Int, sequence: Str) -> Bool {
-  sequence.is_boundary(at) and edits(symbols(@code), symbols(sequence[..at])) == @repairs.size
+pub spec fn Match.has_every_end(self, sequence: Str, gaps: Gaps) -> Bool {
+  alignment.are_best_ends(symbols(@code), sequence, gaps, @remainder_start, @other_remainder_starts)
 }
 
 // These are several codes, which take exactly this many slips, and all the others take more.
-pub spec fn CodeSet.are_tied(self, ids: [Size], slips: Int, sequence: Str) -> Bool {
+pub spec fn CodeSet.are_tied(self, ids: [Size], slips: Int, sequence: Str, gaps: Gaps) -> Bool {
   ids.size >= 2
     and (every i in 1..ids.size { ids[i - 1] < ids[i] })
-    and (every id in ids { id < @codes.size and @slips_from(id, sequence) == slips })
-    and every id in 0..@codes.size { ids.has(id) or @slips_from(id, sequence) > slips }
+    and (every id in ids {
+      id < @codes.size and @slips_from(id, sequence, gaps) == slips
+    })
+    and every id in 0..@codes.size { ids.has(id) or @slips_from(id, sequence, gaps) > slips }
 }

@@ -1,8 +1,12 @@
 import ../tests/checks { repaired }
 import ../tests/model { Code, Word, spelled }
 
+fn aligned(code: Str, sequence: Str) -> Alignment {
+  align(code.char_list(), sequence, skipping.all_gaps, model.slips_to_a_start(code, sequence))
+}
+
 fn described(code: Str, sequence: Str) -> Text {
-  found = align(code.char_list(), sequence.char_list())
+  found = aligned(code, sequence)
   repairs = found.repairs.map(repair => "{repair}").join(", ")
   "{repairs}|{sequence[found.end..]}|{found.other_ends}"
 }
@@ -19,7 +23,7 @@ test described {
 }
 
 fn expect_best_alignment(code: Str, sequence: Str) {
-  found = align(code.char_list(), sequence.char_list())
+  found = aligned(code, sequence)
   expect found.repairs.size == model.slips_to_a_start(code, sequence)
   expect repaired(sequence[..found.end], found.repairs) == code
   expect (found.end, found.other_ends) == model.ends(code, sequence)

@@ -3,9 +3,10 @@
 import labels { CodeSet, Pair, Repair }
 import ./model
 
-// Makes the repairs from last to first, so that their offsets stay right.
-pub fn repaired(seen: Str, repairs: [Repair]) -> Text {
-  var text: Text = seen, next = seen.size
+// Makes the repairs from last to first, so that their offsets stay right, and leaves out what's
+// skipped between them.
+pub fn repaired(seen: Str, repairs: [Repair], skipped: Str = model.gaps) -> Text {
+  var text = "", next = seen.size
   for repair in reverse repairs {
     (at, before, after) = match repair {
       :replace(at, found, expected) => (at, "{found}", "{expected}")
@@ -14,16 +15,17 @@ pub fn repaired(seen: Str, repairs: [Repair]) -> Text {
     }
 
     expect seen[at..next].starts_with(before)
-    text.replace_range(at, at + before.size, after)
+    expect model.cuts(skipped, seen).has(seen[..at + before.size])
+    text = after + model.without(skipped, seen[at + before.size..next]) + text
     next = at
   }
 
-  text
+  model.without(skipped, seen[..next]) + text
 }
 
 pub fn expect_model_reading(set: CodeSet, sequence: Str) {
   reading = set.read(sequence)
-  slips = set.codes.map(code => model.slips_to_a_start(code, sequence))
+  slips = set.codes.map(code => model.slips_to_a_start(code, model.without(model.gaps, sequence)))
   fewest = slips.min() else {
     expect reading == :no_codes
     return

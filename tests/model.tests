@@ -80,12 +80,27 @@ pub fn slips_to_a_start(code: Str, sequence: Str) -> Int {
   starts(sequence).map(start => edit_distance(code, start)).min() else panic("no starts")
 }
 
+pub const gaps = " -"
+
+pub fn without(skipped: Str, text: Str) -> Text {
+  Text.from_chars(text.char_list().filter(symbol => not skipped.contains("{symbol}")))
+}
+
+// Returns the starts of a text that are empty, or end with a symbol that isn't skipped.
+pub fn cuts(skipped: Str, text: Str) -> List<Text> {
+  starts(text).filter(start => not skipped.bytes.any(gap => start.bytes.last() == gap))
+}
+
 // Returns where the code is taken to end, and the other ends that need as few slips, as byte
 // offsets.
-pub fn ends(code: Str, sequence: Str) -> (Size, List<Size>) {
-  fewest = slips_to_a_start(code, sequence)
-  tied = starts(sequence).filter(start => edit_distance(code, start) == fewest)
-  chosen = tied.sorted_by(start => ((start.char_count() - code.char_count()).abs(), start.size))[0]
+pub fn ends(code: Str, sequence: Str, skipped: Str = gaps) -> (Size, List<Size>) {
+  fewest = slips_to_a_start(code, without(skipped, sequence))
+  tied =
+    cuts(skipped, sequence).filter(start => edit_distance(code, without(skipped, start)) == fewest)
+  chosen = tied.sorted_by(start => {
+    ((without(skipped, start).char_count() - code.char_count()).abs(), start.size)
+  })[0]
+
   (chosen.size, tied.filter(start => start != chosen).map(start => start.size))
 }
 

@@ -1,0 +1,69 @@
+// People type a code in groups, with spaces or hyphens between them. This finds the symbols that
+// are left when those gaps are skipped, and where they are in the sequence.
+
+// labels.stet asks this too, but `stet add` only rules out this file's guards if it's said here.
+must not panic
+
+import ./edits { symbols }
+import ./texts
+
+// The kinds of gap that a read skips.
+pub data Gaps { spaces: Bool, hyphens: Bool }
+
+pub const all_gaps = Gaps { spaces: true, hyphens: true }
+
+fn Gaps.has(self, symbol: Char) -> Bool { @spaces and symbol == ' ' or @hyphens and symbol == '-' }
+
+// The symbols of a word that aren't skipped.
+pub spec fn Gaps.strip(self, word: [Char]) -> [Char] {
+  word.filter(symbol => not (symbol == ' ' and @spaces) and not (symbol == '-' and @hyphens))
+}
+
+// The symbols of a sequence that aren't skipped.
+pub spec fn Gaps.kept(self, sequence: Str) -> [Char] { @strip(symbols(sequence)) }
+
+// This byte offset is 0, or comes straight after a symbol that isn't skipped.
+pub spec fn Gaps.is_end(self, sequence: Str, at: Int) -> Bool {
+  sequence.is_boundary(at)
+    and (symbols(sequence[..at]).last() is none
+      or symbols(sequence[..at]).last() is some(last) and @strip([last]) == [last])
+}
+
+// Returns the first symbols that aren't skipped, and looks no further than it has to.
+pub fn Gaps.first_symbols(self, sequence: Str, count: Int) -> List<Char> {
+  claim result.is_prefix_of(@kept(sequence))
+  claim result.size == min(max(count, 0), @kept(sequence).size)
+
+  var start = List<Char>()
+  for symbol in sequence.chars {
+    invariant start + @kept(_rest) == @kept(sequence) and start.size <= max(count, 0)
+
+    if start.size >= count { break }
+    if not @has(symbol) { start.push(symbol) }
+  }
+
+  start
+}
+
+// Returns the byte offset that ends each start of the window, from the empty one to the whole.
+pub fn Gaps.ends(self, sequence: Str, window: [Char]) -> List<Size> {
+  proved require window.is_prefix_of(@kept(sequence))
+  claim @are_ends(sequence, window, result)
+
+  var ends = List<Size>(), at = 0
+  ends.reserve(window.size + 1)
+  ends.push(0)
+  for symbol in sequence.chars {
+    if ends.size > window.size { break }
+    at += symbol.utf8_size()
+    if not @has(symbol) { ends.push(at) }
+  }
+
+  ends
+}
+
+pub spec fn Gaps.are_ends(self, sequence: Str, window: [Char], ends: [Size]) -> Bool {
+  ends.size == window.size + 1 and every count, at in ends {
+    @is_end(sequence, at) and @kept(sequence[..at]) == window[..count]
+  }
+}
