@@ -30,6 +30,8 @@ pub type CodeSet {
   spacing: Size,
   // The number of symbols in the longest code.
   longest: Size,
+  // The kinds of gap that no code has.
+  unused_gaps: Gaps,
 }
   // A code that's been issued is never changed, dropped or moved.
   claim every method { (old @codes).is_prefix_of(@codes) }
@@ -38,6 +40,8 @@ pub type CodeSet {
   claim every word in @index.words { max(@spacing, 1) <= word.size <= @longest }
   claim is_spacing(@index.words, @spacing)
   claim @letters.words == @index.words
+  claim @unused_gaps.spaces == every word in @index.words { not word.has(' ') }
+  claim @unused_gaps.hyphens == every word in @index.words { not word.has('-') }
 
 // No pair is closer than this, and one is exactly this close.
 spec fn is_spacing(words: [List<Char>], spacing: Int) -> Bool {
@@ -73,6 +77,7 @@ pub fn CodeSet.new(issued: [Text] = []) -> CodeSet fails EmptyCode {
     letters: Letters.new(),
     spacing: 0,
     longest: 0,
+    unused_gaps: all_gaps,
   }
 
   for id, code in issued {
@@ -117,6 +122,7 @@ fn CodeSet.push(edit self, code: Str, clearance: Size) {
   prove every other in @index.words { separation(other, word) >= spacing }
   @spacing = spacing
   @longest = max(@longest, word.size)
+  @unused_gaps.spare(word)
   @letters.add(@codes.size, word)
   @codes.push(code)
   @index.add(word)

@@ -28,12 +28,13 @@ pub type Reading =
   | no_codes
 
 // Finds the code that takes the fewest slips to turn into a start of the sequence, skipping its
-// spaces and hyphens. Only the first symbols are looked at, so the sequence can be of any length.
+// spaces and hyphens unless a code needs them for its own. Only the first symbols are looked at, so
+// the sequence can be of any length.
 pub fn CodeSet.read(self, sequence: Str) -> Reading {
   claim never panics
   claim terminates
 
-  spec skipped = all_gaps
+  spec skipped = @skipped_in(sequence)
 
   // Damage within the radius always reads as the original.
   claim every id in 0..@codes.size {
@@ -56,7 +57,7 @@ pub fn CodeSet.read(self, sequence: Str) -> Reading {
   }
 
   if @codes.is_empty() { return :no_codes }
-  gaps = all_gaps
+  gaps = @gaps_to_skip(sequence)
   hits = @nearest(sequence, gaps)
   Hit { id, slips } = hits[0]
 
@@ -85,6 +86,32 @@ pub fn CodeSet.read(self, sequence: Str) -> Reading {
   if slips <= (@radius() else 0) { :found(closest) } else { :beyond_radius(closest) }
 }
 
+// Skipping the hyphen in AB-CD would damage that code, if it's one of the set's, and could make it
+// read as another. So a code's own gaps are kept where that's needed to find it with the fewest
+// repairs.
+fn CodeSet.gaps_to_skip(self, sequence: Str) -> Gaps {
+  claim result == @skipped_in(sequence)
+
+  // No code's end can be farther into the sequence than twice its length.
+  if @unused_gaps == all_gaps or not all_gaps.are_among_first(sequence, 2 * @longest) {
+    return all_gaps
+  }
+
+  radius = @radius() else 0
+  for limit in 0..@longest {
+    skipping_all = @within(sequence, all_gaps, limit)
+    if limit <= radius or skipping_all.is_empty() {
+      for hit in @within(sequence, @unused_gaps, limit) {
+        if not skipping_all.any(other => other.id == hit.id) { return @unused_gaps }
+      }
+    }
+
+    if limit >= radius and not skipping_all.is_empty() { break }
+  }
+
+  all_gaps
+}
+
 // Most reads have few slips, and a search with a low limit is far quicker, so the limit starts
 // at 0.
 fn CodeSet.nearest(self, sequence: Str, gaps: Gaps) -> List<Hit> {
@@ -105,19 +132,52 @@ fn CodeSet.nearest(self, sequence: Str, gaps: Gaps) -> List<Hit> {
   for limit in 0..@longest + 1 {
     invariant every id in 0..@codes.size { @slips_from(id, sequence, gaps) >= limit }
 
-    window = gaps.first_symbols(sequence, @longest + limit)
-    prove every id, word in @index.words {
-      min(edits_to_start(word, window), limit + 1)
-        == min(@slips_from(id, sequence, gaps), limit + 1)
-    } by {
-      lemmas.far_symbols_dont_matter(word, gaps.kept(sequence), window.size, limit)
-    }
-
-    hits = @index.search(window, :reading, limit, :all)
+    hits = @within(sequence, gaps, limit)
     if not hits.is_empty() { return hits }
   }
 
   panic("a code turns into the empty start by losing all of its symbols")
+}
+
+// Returns the codes that take at most this many slips.
+fn CodeSet.within(self, sequence: Str, gaps: Gaps, limit: Size) -> List<Hit> {
+  claim every j in 0..result.size {
+    every i in 0..j { result[i].id != result[j].id }
+  }
+
+  claim every hit in result {
+    hit.id < @codes.size and hit.slips == @slips_from(hit.id, sequence, gaps) <= limit
+  }
+
+  claim every id in 0..@codes.size {
+    @slips_from(id, sequence, gaps) > limit or any hit in result { hit.id == id }
+  }
+
+  window = gaps.first_symbols(sequence, @longest + limit)
+  prove every id, word in @index.words {
+    min(edits_to_start(word, window), limit + 1) == min(@slips_from(id, sequence, gaps), limit + 1)
+  } by {
+    lemmas.far_symbols_dont_matter(word, gaps.kept(sequence), window.size, limit)
+  }
+
+  @index.search(window, :reading, limit, :all)
+}
+
+// A read skips every gap, unless some code needs its own. It then skips the kinds that no code has.
+pub spec fn CodeSet.skipped_in(self, sequence: Str) -> Gaps {
+  is_needed = any id in 0..@codes.size { @needs_its_gaps(id, sequence) }
+  if is_needed { @unused_gaps } else { all_gaps }
+}
+
+// Keeping the codes' own gaps brings this one closer, and it's then within the radius, or closer
+// than any code is without them.
+pub spec fn CodeSet.needs_its_gaps(self, id: Int, sequence: Str) -> Bool {
+  require 0 <= id < @codes.size
+
+  slips = @slips_from(id, sequence, @unused_gaps)
+  slips < @slips_from(id, sequence, all_gaps)
+    and (slips <= (@radius() else 0)
+      or every other in 0..@codes.size { slips < @slips_from(other, sequence, all_gaps) })
 }
 
 // The fewest slips that turn a code into a start of the sequence, less the gaps.

@@ -14,6 +14,12 @@ pub const all_gaps = Gaps { spaces: true, hyphens: true }
 
 fn Gaps.has(self, symbol: Char) -> Bool { @spaces and symbol == ' ' or @hyphens and symbol == '-' }
 
+// Stops skipping any kind of gap that this word has.
+pub fn Gaps.spare(edit self, word: [Char]) {
+  if word.has(' ') { @spaces = false }
+  if word.has('-') { @hyphens = false }
+}
+
 // The symbols of a word that aren't skipped.
 pub spec fn Gaps.strip(self, word: [Char]) -> [Char] {
   word.filter(symbol => not (symbol == ' ' and @spaces) and not (symbol == '-' and @hyphens))
@@ -27,6 +33,20 @@ pub spec fn Gaps.is_end(self, sequence: Str, at: Int) -> Bool {
   sequence.is_boundary(at)
     and (symbols(sequence[..at]).last() is none
       or symbols(sequence[..at]).last() is some(last) and @strip([last]) == [last])
+}
+
+// Returns whether any of the sequence's first `count` symbols is a gap.
+pub fn Gaps.are_among_first(self, sequence: Str, count: Int) -> Bool {
+  claim result == any at, symbol in symbols(sequence) { at < count and @strip([symbol]).is_empty() }
+
+  var passed = 0
+  for symbol in sequence.chars {
+    if passed >= count { break }
+    if @has(symbol) { return true }
+    passed += 1
+  }
+
+  false
 }
 
 // Returns the first symbols that aren't skipped, and looks no further than it has to.

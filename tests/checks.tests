@@ -25,7 +25,8 @@ pub fn repaired(seen: Str, repairs: [Repair], skipped: Str = model.gaps) -> Text
 
 pub fn expect_model_reading(set: CodeSet, sequence: Str) {
   reading = set.read(sequence)
-  slips = set.codes.map(code => model.slips_to_a_start(code, model.without(model.gaps, sequence)))
+  skipped = model.skipped_gaps(set.codes, set.radius() else 0, sequence)
+  slips = set.codes.map(code => model.slips_to_a_start(code, model.without(skipped, sequence)))
   fewest = slips.min() else {
     expect reading == :no_codes
     return
@@ -45,9 +46,9 @@ pub fn expect_model_reading(set: CodeSet, sequence: Str) {
   expect (reading is :found(_)) == (fewest <= (set.radius() else 0))
   expect closest.id == nearest[0] and closest.code == set.codes[closest.id]
   expect closest.repairs.size == fewest
-  expect repaired(sequence[..closest.remainder_start], closest.repairs) == closest.code
+  expect repaired(sequence[..closest.remainder_start], closest.repairs, skipped) == closest.code
   expect (closest.remainder_start, closest.other_remainder_starts)
-    == model.ends(closest.code, sequence)
+    == model.ends(closest.code, sequence, skipped)
 }
 
 pub fn expect_model_audit(set: CodeSet) {

@@ -119,3 +119,52 @@ test "every short sequence with gaps is read as the model reads it" {
     }
   }
 }
+
+// The last two codes have gaps of their own.
+fn mixed(sequence: Str) -> Text {
+  set = CodeSet.new(["GE476245", "AB-CD-EF", "X-Y-Z-W-"])
+  expect set.radius() == 2
+  described(set, sequence)
+}
+
+test mixed {
+  "GE-476-245"     => "found 0 [] 10 []"
+  "GE-486 245"     => "found 0 [replace 8 with 7 at 4] 10 []"
+  "AB-CD-EF box 2" => "found 1 [] 8 []"
+  " AB - CD - EF"  => "found 1 [] 13 []"
+  "AB-CDEF"        => "found 1 [insert - at 5] 7 []"
+  "AB--CD-EF"      => "found 1 [remove - at 2] 9 []"
+  "AB---CD---EF"   => "found 1 [insert - at 2, insert - at 7] 12 []"
+  "X-Y-Z-W--"      => "found 2 [] 8 []"
+  "?-?-?-?-"       => "beyond 2 [replace ? with X at 0, replace ? with Y at 2, replace ? with Z at 4, replace ? with W at 6] 8 []"
+}
+
+test "codes that only differ by their gaps each read as themselves" {
+  set = CodeSet.new(["GE476245", "GE-476-245", "GE 476 245"])
+  for id, code in set.codes {
+    expect described(set, code) == "found {id} [] {code.size} []"
+  }
+
+  expect described(set, "GE47-6245") == "found 0 [] 9 []"
+}
+
+test "a set with no radius still accepts a clean code that has a gap" {
+  expect described(CodeSet.new(["AC", "AC", "G-G", "GG"]), "G-G") == "found 2 [] 3 []"
+}
+
+type GappedCode = List<Key> where 1 <= it.size <= 7
+type GappedCodes = List<GappedCode> where it.size <= 5
+
+test "codes that have gaps are read as the model reads them" (issued: GappedCodes, keys: Keys) {
+  set = CodeSet.new(issued.map(typed))
+  expect_model_reading(set, typed(keys))
+  for code in set.codes { expect_model_reading(set, code + typed(keys)) }
+}
+
+test "every short sequence is read as the model reads it, when codes have gaps" {
+  other = each("aa", "b b", "----")
+  for code in model.all_words("ab-", 3) {
+    set = CodeSet.new([code, other])
+    for sequence in model.all_words("ab -", 4) { expect_model_reading(set, sequence) }
+  }
+}

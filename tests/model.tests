@@ -86,6 +86,20 @@ pub fn without(skipped: Str, text: Str) -> Text {
   Text.from_chars(text.char_list().filter(symbol => not skipped.contains("{symbol}")))
 }
 
+// Returns the gaps that a read skips. `radius` is 0 if the set has none.
+pub fn skipped_gaps(codes: [Text], radius: Size, sequence: Str) -> Text {
+  unused = without(codes.join(""), gaps)
+  skipping = codes.map(code => slips_to_a_start(code, without(gaps, sequence)))
+  for id, code in codes {
+    slips = slips_to_a_start(code, without(unused, sequence))
+    if slips < skipping[id] and slips <= radius or skipping.all(others => slips < others) {
+      return unused
+    }
+  }
+
+  gaps
+}
+
 // Returns the starts of a text that are empty, or end with a symbol that isn't skipped.
 pub fn cuts(skipped: Str, text: Str) -> List<Text> {
   starts(text).filter(start => not skipped.bytes.any(gap => start.bytes.last() == gap))

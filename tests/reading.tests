@@ -87,6 +87,14 @@ test "all damage within the radius is corrected, for every pair of short codes" 
   }
 }
 
+test "damage within the radius is corrected when codes and slips have gaps" {
+  a = each("aaaa", "a-a-", "-- b", "ab ab")
+  for b in model.all_words("ab-", 4) {
+    set = CodeSet.new([a, b])
+    if set.radius() is some(radius) { expect corrects(set, "ab -", radius) }
+  }
+}
+
 test "codes whose edit distance is 3 aren't promised a correction that they can't make" {
   (a, b) = ("CAGTC", "AGTGA")
   expect model.edit_distance(a, b) == 3
