@@ -51,12 +51,13 @@ pub fn Gaps.are_among_first(self, sequence: Str, count: Int) -> Bool {
 
 // Returns the first symbols that aren't skipped, and looks no further than it has to.
 pub fn Gaps.first_symbols(self, sequence: Str, count: Int) -> List<Char> {
-  claim result.is_prefix_of(@kept(sequence))
-  claim result.size == min(max(count, 0), @kept(sequence).size)
+  proved require count >= 0
+  claim result.is_prefix_of(@kept(sequence)) and result.size == min(count, @kept(sequence).size)
 
   var start = List<Char>()
+  start.reserve(min(count, sequence.size))
   for symbol in sequence.chars {
-    invariant start + @kept(_rest) == @kept(sequence) and start.size <= max(count, 0)
+    invariant start + @kept(_rest) == @kept(sequence) and start.size <= count
 
     if start.size >= count { break }
     if not @has(symbol) { start.push(symbol) }

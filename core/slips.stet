@@ -66,6 +66,7 @@ pub fn Table.of(word: [Char], query: [Char]) -> Table {
   claim result.word == word and result.query == query
 
   var table = Table.new(query)
+  table.rows.reserve(word.size)
   for symbol in word { table.push(symbol) }
 
   table
