@@ -1,7 +1,7 @@
 # Notes
 
 ## Open questions
-1. What should happen when a code has a space or a hyphen of its own, such as an issued AB-CD? Skipping that hyphen would make a perfect AB-CD look damaged, or read as another code, against rules 3 and 5. So those rules win on just the sequences where they clash with skipping, as "Other rules" says. The cost is that if a set has both GE476245 and GE-476-245, the first can't be typed in those groups. Refusing such codes would be simpler, but the ticket leaves making a set and adding as they are.
+1. What should happen when a code has a space or a hyphen of its own, such as an issued AB-CD? Skipping that hyphen would make a perfect AB-CD look damaged, or read as another code, against rules 3 and 5. So those rules win on just the sequences where they clash with skipping, as "Other rules" says. The cost is that if a set has both GE476245 and GE-476-245, the first can't be typed in those groups. And an even distance no longer keeps such a code from reading as another just beyond the radius: with A--B and ABCD, "A-BCD" was ambiguous and is now ABCD. Refusing such codes would be simpler, but the ticket leaves making a set and adding as they are.
 
 ## Rules that must always hold
 1. A code that I've issued is never changed, dropped or moved.

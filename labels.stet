@@ -7,7 +7,7 @@ must not panic
 must terminate
 must be proved
 
-part audit, extension, reading, proofs/extension
+part audit, extension, reading, proofs/extension, proofs/reading
 
 import random
 import ./core/alignment

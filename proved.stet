@@ -2,6 +2,7 @@
 // This file is only here for its proofs, and users can't import it.
 
 import ./core/edits as lemmas { edits, symbols }
+import ./core/gaps as skipping { all_gaps }
 import ./core/quotas
 import ./labels { CodeSet, Quota, Rules, distance }
 
@@ -26,7 +27,8 @@ spec fn turn_into_a_start(slips: [Slip], code: Str, text: Str) -> Bool {
   damaged(symbols(code), slips).is_prefix_of(symbols(text))
 }
 
-// Take any code of any set, make no more slips than the radius, and put anything after it.
+// Take any code of any set, make no more slips than the radius, and put anything after it. The code
+// and the slips may have spaces and hyphens of their own.
 pub proof fn damage_is_corrected(set: CodeSet, id: Size, slips: [Slip], sequence: Str) {
   require id < set.codes.size
   require set.radius() is some(radius) and slips.size <= radius
@@ -34,7 +36,42 @@ pub proof fn damage_is_corrected(set: CodeSet, id: Size, slips: [Slip], sequence
   claim set.read(sequence) is :found(closest) and closest.id == id and closest.code == set.codes[id]
 
   slips_cover_the_edits(slips, set.codes[id], sequence)
+  labels.skipping_loses_nothing(set, id, sequence)
 }
+
+// If no code has a space or a hyphen, any number of those can then be put anywhere as well.
+pub proof fn gaps_are_not_slips(set: CodeSet, id: Size, slips: [Slip], sequence: Str) {
+  require id < set.codes.size, every code in set.codes { has_no_gap(code) }
+  require set.radius() is some(radius) and slips.size <= radius
+  require damaged(symbols(set.codes[id]), slips).is_prefix_of(without_gaps(sequence))
+  claim set.read(sequence) is :found(closest)
+    and closest.id == id
+    and closest.repairs.size <= slips.size
+
+  every_gap_is_skipped(set, sequence)
+  slips_cover_a_start(slips, symbols(set.codes[id]), without_gaps(sequence))
+}
+
+// The reader's claims count slips in what `skipped_in` leaves. If no code has a space or a hyphen,
+// that's all but the spaces and hyphens.
+pub proof fn every_gap_is_skipped(set: CodeSet, sequence: Str) {
+  require every code in set.codes { has_no_gap(code) }
+  claim set.skipped_in(sequence).kept(sequence) == without_gaps(sequence)
+
+  prove set.skipped_in(sequence) == all_gaps
+}
+
+// And whatever the codes are, a sequence that has neither is read whole.
+pub proof fn only_gaps_are_skipped(set: CodeSet, sequence: Str) {
+  require has_no_gap(sequence)
+  claim set.skipped_in(sequence).kept(sequence) == symbols(sequence)
+}
+
+spec fn without_gaps(text: Str) -> [Char] {
+  symbols(text).filter(symbol => symbol != ' ' and symbol != '-')
+}
+
+spec fn has_no_gap(text: Str) -> Bool { not symbols(text).has(' ') and not symbols(text).has('-') }
 
 // Whichever code a sequence came from, it took at least as many slips as the read has repairs.
 pub proof fn no_fewer_repairs_would_do(set: CodeSet, id: Size, slips: [Slip], sequence: Str) {
@@ -46,6 +83,7 @@ pub proof fn no_fewer_repairs_would_do(set: CodeSet, id: Size, slips: [Slip], se
   }
 
   slips_cover_the_edits(slips, set.codes[id], sequence)
+  labels.skipping_loses_nothing(set, id, sequence)
 }
 
 // No fewer slips than the distance turn either text into a start of the other.
@@ -75,6 +113,7 @@ pub proof fn distance_buys_its_radius(set: CodeSet, rules: Rules, slips: Size) {
 }
 
 // At a distance of 2n, a code with n slips may be unreadable, but it's never taken for another.
+// That leaves out a code with a space or a hyphen of its own, which skipping may damage further.
 pub proof fn half_the_distance_is_never_misread(
   set: CodeSet,
   rules: Rules,
@@ -83,15 +122,18 @@ pub proof fn half_the_distance_is_never_misread(
   sequence: Str,
 ) {
   require id < set.codes.size, labels.is_extension(rules, [], set.codes)
+  require has_no_gap(set.codes[id])
   require 2 * slips.size <= rules.distance, turn_into_a_start(slips, set.codes[id], sequence)
   claim if set.read(sequence) is :found(closest) | :beyond_radius(closest) { closest.id == id }
 
+  gaps = set.skipped_in(sequence)
   slips_cover_the_edits(slips, set.codes[id], sequence)
+  skipping.skipping_is_no_farther_from_a_start(gaps, symbols(set.codes[id]), symbols(sequence))
   if set.read(sequence) is :found(closest) | :beyond_radius(closest) {
     lemmas.no_sequence_is_near_both(
       symbols(set.codes[id]),
       symbols(closest.code),
-      symbols(sequence),
+      gaps.kept(sequence),
     )
   }
 }
@@ -149,12 +191,15 @@ proof fn slips_cover_the_edits(slips: [Slip], code: Str, text: Str) {
   require turn_into_a_start(slips, code, text)
   claim lemmas.edits_to_start(symbols(code), symbols(text)) <= slips.size
 
-  each_slip_is_one_edit(symbols(code), slips)
-  lemmas.less_sequence_is_no_closer(
-    symbols(code),
-    symbols(text),
-    damaged(symbols(code), slips).size,
-  )
+  slips_cover_a_start(slips, symbols(code), symbols(text))
+}
+
+proof fn slips_cover_a_start(slips: [Slip], code: [Char], text: [Char]) {
+  require damaged(code, slips).is_prefix_of(text)
+  claim lemmas.edits_to_start(code, text) <= slips.size
+
+  each_slip_is_one_edit(code, slips)
+  lemmas.less_sequence_is_no_closer(code, text, damaged(code, slips).size)
 }
 
 spec fn way_to_a_start(code: Str, text: Str) -> [Slip] {

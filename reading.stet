@@ -94,21 +94,48 @@ fn CodeSet.gaps_to_skip(self, sequence: Str) -> Gaps {
 
   // No code's end can be farther into the sequence than twice its length.
   if @unused_gaps == all_gaps or not all_gaps.are_among_first(sequence, 2 * @longest) {
+    prove every id, word in @index.words {
+      @slips_from(id, sequence, @unused_gaps) == @slips_from(id, sequence, all_gaps)
+    } by {
+      if @unused_gaps != all_gaps {
+        skipping.far_gaps_dont_matter(all_gaps, word, symbols(sequence), 2 * @longest)
+        skipping.far_gaps_dont_matter(@unused_gaps, word, symbols(sequence), 2 * @longest)
+      }
+    }
+
     return all_gaps
   }
 
   radius = @radius() else 0
   for limit in 0..@longest {
+    invariant every id in 0..@codes.size {
+      min(@slips_from(id, sequence, @unused_gaps), limit)
+        >= min(@slips_from(id, sequence, all_gaps), limit)
+    }
+
     skipping_all = @within(sequence, all_gaps, limit)
     if limit <= radius or skipping_all.is_empty() {
-      for hit in @within(sequence, @unused_gaps, limit) {
-        if not skipping_all.any(other => other.id == hit.id) { return @unused_gaps }
+      keeping = @within(sequence, @unused_gaps, limit)
+      if keeping.first_where(hit => not skipping_all.any(other => other.id == hit.id))
+          is some(hit) {
+        prove @needs_its_gaps(hit.id, sequence)
+        return @unused_gaps
+      }
+
+      prove every id in 0..@codes.size {
+        @slips_from(id, sequence, @unused_gaps) > limit
+          or @slips_from(id, sequence, all_gaps) <= limit
       }
     }
 
-    if limit >= radius and not skipping_all.is_empty() { break }
+    if limit >= radius and not skipping_all.is_empty() {
+      prove @slips_from(skipping_all[0].id, sequence, all_gaps) <= limit
+      prove every id in 0..@codes.size { not @needs_its_gaps(id, sequence) }
+      return all_gaps
+    }
   }
 
+  prove every id in 0..@codes.size { not @needs_its_gaps(id, sequence) }
   all_gaps
 }
 

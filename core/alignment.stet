@@ -3,6 +3,8 @@
 // labels.stet asks this too, but `stet add` only rules out this file's guards if it's said here.
 must not panic
 
+part proofs/alignment
+
 import ./edits as lemmas { edits, edits_to_start, symbols }
 import ./gaps as skipping { Gaps }
 import ./slips { Table }
@@ -120,25 +122,57 @@ pub fn align(code: [Char], sequence: Str, gaps: Gaps, slips: Size) -> Alignment 
 
   best = ends.min_by(end => (end - code.size).abs()) else panic("the score is one of the cells")
   others = ends.filter(end => end != best)
-  Alignment {
-    repairs: trace_repairs(table, code, window[..best], offsets),
-    end: offsets[best],
-    other_ends: others.map(end => offsets[end]),
-  }
+  other_ends = others.map(end => offsets[end])
+  prove every end in ends { end == best or others.has(end) }
+  proof ends_hold_in_bytes(code, sequence, gaps, window, offsets, best, others, other_ends)
+  repairs =
+    trace_repairs(table, code, window[..best], offsets, proof_only(sequence), proof_only(gaps))
+  Alignment { repairs, end: offsets[best], other_ends }
 }
 
 // Walks back through the table, from the whole of the code and of `seen` to none of either. The
-// first j symbols of `seen` end at `offsets[j]`.
-fn trace_repairs(table: Table, code: [Char], seen: [Char], offsets: [Size]) -> List<Repair> {
+// first j symbols of `seen` end at `offsets[j]` in the sequence.
+fn trace_repairs(
+  table: Table,
+  code: [Char],
+  seen: [Char],
+  offsets: [Size],
+  sequence: ProofOnly<Text>,
+  gaps: ProofOnly<Gaps>,
+) -> List<Repair> {
   proved require table.word == code and seen.is_prefix_of(table.query)
+  proved require sequence.size <= Size.max_items() and gaps.are_ends(sequence, table.query, offsets)
+
+  spec to = offsets[seen.size]
   claim result.size == edits(code, seen)
+  claim after_repairs(sequence, gaps, result, 0, to) == some(code)
 
   var repairs = List<Repair>(), i = code.size, j = seen.size
   while i > 0 or j > 0 {
     invariant 0 <= i <= code.size and 0 <= j <= seen.size
     invariant repairs.size + edits(code[..i], seen[..j]) == edits(code, seen)
+    invariant after_repairs(sequence, gaps, repairs.reversed(), offsets[j], to) == some(code[i..])
     decreases i + j
 
+    spec done = repairs.reversed()
+    proof if i > 0 {
+      a_symbol_is_inserted(sequence, gaps, done, offsets[j], to, code[i - 1], code[i..])
+    }
+
+    proof if j > 0 {
+      a_symbol_is_passed(
+        sequence,
+        gaps,
+        done,
+        offsets[j - 1],
+        offsets[j],
+        to,
+        seen[j - 1],
+        code[i..],
+      )
+    }
+
+    prove every next: Repair { (repairs + [next]).reversed() == [next] + done }
     (slips, end) = (table.cell(i, j), offsets[j])
     if i > 0 and j > 0 and slips == table.cell(i - 1, j - 1) + Int(code[i - 1] != seen[j - 1]) {
       (i, j) = (i - 1, j - 1)

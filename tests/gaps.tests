@@ -152,6 +152,14 @@ test "a set with no radius still accepts a clean code that has a gap" {
   expect described(CodeSet.new(["AC", "AC", "G-G", "GG"]), "G-G") == "found 2 [] 3 []"
 }
 
+test "beyond the radius, a code that has gaps may read as another once they're skipped" {
+  set = CodeSet.new(["A--B", "ABCD"])
+  expect set.radius() == 0
+
+  // Either the first code has lost a hyphen and CD follows it, or the second is typed in groups.
+  expect described(set, "A-BCD") == "found 1 [] 5 []"
+}
+
 type GappedCode = List<Key> where 1 <= it.size <= 7
 type GappedCodes = List<GappedCode> where it.size <= 5
 
