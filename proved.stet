@@ -57,8 +57,6 @@ pub proof fn gaps_are_not_slips(set: CodeSet, id: Size, slips: [Slip], sequence:
 pub proof fn every_gap_is_skipped(set: CodeSet, sequence: Str) {
   require every code in set.codes { has_no_gap(code) }
   claim set.skipped_in(sequence).kept(sequence) == without_gaps(sequence)
-
-  prove set.skipped_in(sequence) == all_gaps
 }
 
 // And whatever the codes are, a sequence that has neither is read whole.
@@ -199,7 +197,6 @@ proof fn slips_cover_a_start(slips: [Slip], code: [Char], text: [Char]) {
   claim lemmas.edits_to_start(code, text) <= slips.size
 
   each_slip_is_one_edit(code, slips)
-  lemmas.less_sequence_is_no_closer(code, text, damaged(code, slips).size)
 }
 
 spec fn way_to_a_start(code: Str, text: Str) -> [Slip] {

@@ -130,12 +130,10 @@ fn CodeSet.gaps_to_skip(self, sequence: Str) -> Gaps {
 
     if limit >= radius and not skipping_all.is_empty() {
       prove @slips_from(skipping_all[0].id, sequence, all_gaps) <= limit
-      prove every id in 0..@codes.size { not @needs_its_gaps(id, sequence) }
       return all_gaps
     }
   }
 
-  prove every id in 0..@codes.size { not @needs_its_gaps(id, sequence) }
   all_gaps
 }
 

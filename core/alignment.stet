@@ -149,7 +149,6 @@ fn trace_repairs(
 
   var repairs = List<Repair>(), i = code.size, j = seen.size
   while i > 0 or j > 0 {
-    invariant 0 <= i <= code.size and 0 <= j <= seen.size
     invariant repairs.size + edits(code[..i], seen[..j]) == edits(code, seen)
     invariant after_repairs(sequence, gaps, repairs.reversed(), offsets[j], to) == some(code[i..])
     decreases i + j

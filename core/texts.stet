@@ -33,11 +33,6 @@ pub proof fn a_start_is_encoded_first(word: [Char], count: Int) {
   encoding_joins(word[..count], word[count..])
 }
 
-pub proof fn first_symbol_is_first(word: [Char]) {
-  require word.size > 0
-  claim encoded(word) == bytes_of(word[0]) + encoded(word[1..])
-}
-
 spec fn code_points(word: [Char]) -> [Int] { word.map(symbol => Int(u32(symbol))) }
 
 pub proof fn encoding_is_valid(word: [Char]) {
@@ -67,47 +62,11 @@ pub proof fn text_is_its_symbols(text: Str) {
   symbols_decide_the_bytes(text, symbols(text))
 }
 
-pub proof fn symbols_are_as_encoded(text: Str, word: [Char]) {
-  require text.bytes == encoded(word)
-  claim symbols(text) == word
-
-  symbols_are_code_points(text)
-  encoding_is_valid(word)
-}
-
 // The byte offset that comes after this many symbols.
 pub spec fn offset(word: [Char], count: Int) -> Int {
   require 0 <= count <= word.size
 
   encoded(word[..count]).size
-}
-
-// The most symbols that fit in this many bytes.
-pub spec fn count_within(word: [Char], bytes: Int) -> Int {
-  claim 0 <= result <= word.size
-  decreases word.size
-
-  if word.size == 0 or encoded(word).size <= bytes { return word.size }
-  count_within(word[..word.size - 1], bytes)
-}
-
-pub proof fn offsets_rise(word: [Char], low: Int, high: Int) {
-  require 0 <= low < high <= word.size
-  claim offset(word, low) < offset(word, high)
-}
-
-pub proof fn an_offset_gives_its_count(word: [Char], count: Int) {
-  require 0 <= count <= word.size
-  claim count_within(word, offset(word, count)) == count
-  decreases word.size
-
-  if count < word.size { an_offset_gives_its_count(word[..word.size - 1], count) }
-}
-
-pub proof fn symbol_is_at_its_offset(word: [Char], at: Int) {
-  require 0 <= at < word.size
-  claim offset(word, at + 1) == offset(word, at) + bytes_of(word[at]).size <= encoded(word).size
-  claim encoded(word)[offset(word, at)..offset(word, at + 1)] == bytes_of(word[at])
 }
 
 pub proof fn cut_after_symbols(text: Str, count: Int) {
@@ -121,13 +80,4 @@ pub proof fn cut_after_symbols(text: Str, count: Int) {
   encoding_joins(word[..count], word[count..])
   prove word[..count] + word[count..] == word
   encoding_is_valid(word[count..])
-}
-
-pub proof fn cut_at_boundary(text: Str, at: Int) {
-  require text.is_boundary(at)
-  claim symbols(text[..at]).is_prefix_of(symbols(text))
-  claim offset(symbols(text), symbols(text[..at]).size) == at
-
-  text_is_its_symbols(text[at..])
-  encoding_joins(symbols(text[..at]), symbols(text[at..]))
 }

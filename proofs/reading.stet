@@ -15,6 +15,4 @@ internal proof fn skipping_loses_nothing(set: CodeSet, id: Size, sequence: Str) 
     set.index.words[id],
     symbols(sequence),
   )
-  prove set.slips_from(id, sequence, set.unused_gaps) <= slips
-  prove skipped == set.unused_gaps or not set.needs_its_gaps(id, sequence)
 }

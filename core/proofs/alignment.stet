@@ -94,7 +94,6 @@ proof fn ends_hold_in_bytes(
     is_best_end(code, sequence, gaps, at) and gaps.kept(sequence[..at]).size == others[i]
   } by {
     prove others.has(others[i]) and edits(code, window[..others[i]]) == slips
-    prove gaps.kept(sequence[..at]) == window[..others[i]]
   }
 
   // The order is kept.
@@ -112,6 +111,5 @@ proof fn ends_hold_in_bytes(
     count = gaps.kept(sequence[..at]).size
     prove count <= window.size and gaps.kept(sequence[..at]) == window[..count]
     skipping.ends_rise(gaps, sequence, at, offsets[count])
-    skipping.ends_rise(gaps, sequence, offsets[count], at)
   }
 }

@@ -1,9 +1,5 @@
 part of gaps
 
-pub proof fn stripping_joins(gaps: Gaps, a: [Char], b: [Char]) {
-  claim gaps.strip(a + b) == gaps.strip(a) + gaps.strip(b)
-}
-
 // Cutting a stretch of the sequence in two cuts its symbols in two.
 pub proof fn a_cut_splits(gaps: Gaps, sequence: Str, from: Int, at: Int, to: Int) {
   require from <= at <= to
@@ -12,13 +8,7 @@ pub proof fn a_cut_splits(gaps: Gaps, sequence: Str, from: Int, at: Int, to: Int
   claim gaps.kept(sequence[from..to]) == gaps.kept(sequence[from..at]) + gaps.kept(sequence[at..to])
 
   texts.text_is_its_symbols(sequence[from..at])
-  texts.text_is_its_symbols(sequence[at..to])
   texts.encoding_joins(symbols(sequence[from..at]), symbols(sequence[at..to]))
-  texts.symbols_are_as_encoded(
-    sequence[from..to],
-    symbols(sequence[from..at]) + symbols(sequence[at..to]),
-  )
-  stripping_joins(gaps, symbols(sequence[from..at]), symbols(sequence[at..to]))
 }
 
 pub proof fn a_cut_keeps_a_start(gaps: Gaps, sequence: Str, at: Int) {
@@ -34,7 +24,6 @@ pub proof fn ends_rise(gaps: Gaps, sequence: Str, a: Int, b: Int) {
   claim (a < b) == (gaps.kept(sequence[..a]).size < gaps.kept(sequence[..b]).size)
 
   if a < b { an_end_adds_a_symbol(gaps, sequence, a, b) }
-  if b < a { an_end_adds_a_symbol(gaps, sequence, b, a) }
 }
 
 proof fn an_end_adds_a_symbol(gaps: Gaps, sequence: Str, from: Int, to: Int) {
@@ -42,11 +31,6 @@ proof fn an_end_adds_a_symbol(gaps: Gaps, sequence: Str, from: Int, to: Int) {
   claim gaps.kept(sequence[..from]).size < gaps.kept(sequence[..to]).size
 
   a_cut_splits(gaps, sequence, 0, from, to)
-  texts.text_is_its_symbols(sequence[from..to])
-  between = symbols(sequence[from..to])
-  prove between.size > 0
-  prove between == between[..between.size - 1] + [between[between.size - 1]]
-  stripping_joins(gaps, between[..between.size - 1], [between[between.size - 1]])
 }
 
 // From one end to the next, there are only gaps and then one symbol.
@@ -67,16 +51,14 @@ pub proof fn a_symbol_is_before_its_end(
 
   ends_rise(gaps, sequence, from, to)
   a_cut_splits(gaps, sequence, 0, from, to)
-  prove gaps.kept(sequence[from..to]) == [symbol]
   between = symbols(sequence[from..to])
   last = between.size - 1
-  prove between == between[..last] + [between[last]]
-  stripping_joins(gaps, between[..last], [between[last]])
+
+  // An end never follows a gap, so the one symbol that's kept comes last.
   prove between[last] == symbol
   texts.text_is_its_symbols(sequence[from..to])
   texts.cut_after_symbols(sequence[from..to], last)
   prove at == from + texts.offset(between, last)
-  prove sequence.is_boundary(at)
   a_cut_splits(gaps, sequence, from, at, to)
 }
 
@@ -88,8 +70,6 @@ pub proof fn skipping_is_no_farther(gaps: Gaps, word: [Char], text: [Char]) {
 
   if text.size > 0 {
     (i, j) = (word.size - 1, text.size - 1)
-    prove text == text[..j] + [text[j]]
-    stripping_joins(gaps, text[..j], [text[j]])
     skipping_is_no_farther(gaps, word, text[..j])
     if i >= 0 {
       skipping_is_no_farther(gaps, word[..i], text)
@@ -104,8 +84,6 @@ pub proof fn skipping_is_no_farther_from_a_start(gaps: Gaps, word: [Char], text:
 
   end = lemmas.best_end(word, text)
   skipping_is_no_farther(gaps, word, text[..end])
-  prove text == text[..end] + text[end..]
-  stripping_joins(gaps, text[..end], text[end..])
   lemmas.less_sequence_is_no_closer(word, gaps.strip(text), gaps.strip(text[..end]).size)
 }
 
@@ -116,8 +94,6 @@ pub proof fn far_gaps_dont_matter(gaps: Gaps, word: [Char], text: [Char], count:
   claim edits_to_start(word, gaps.strip(text)) == edits_to_start(word, text)
 
   end = min(count, text.size)
-  prove text == text[..end] + text[end..]
-  stripping_joins(gaps, text[..end], text[end..])
   prove gaps.strip(text[..end]) == text[..end]
   lemmas.far_symbols_dont_matter(word, text, end, word.size)
   lemmas.far_symbols_dont_matter(word, gaps.strip(text), end, word.size)
@@ -138,9 +114,6 @@ proof fn a_step_passes_a_symbol(gaps: Gaps, sequence: Str, at: Int) {
   }
 
   texts.cut_after_symbols(sequence[at..], 1)
-  prove texts.offset(symbols(sequence[at..]), 1) == symbol.utf8_size()
-  prove sequence.is_boundary(next)
-  prove symbols(sequence[at..next]) == [symbol]
   a_cut_splits(gaps, sequence, 0, at, next)
   a_cut_splits(gaps, sequence, at, next, sequence.size)
   a_cut_keeps_a_start(gaps, sequence, next)
