@@ -94,42 +94,29 @@ fn CodeSet.gaps_to_skip(self, sequence: Str) -> Gaps {
 
   // No code's end can be farther into the sequence than twice its length.
   if @unused_gaps == all_gaps or not all_gaps.are_among_first(sequence, 2 * @longest) {
-    prove every id, word in @index.words {
-      @slips_from(id, sequence, @unused_gaps) == @slips_from(id, sequence, all_gaps)
-    } by {
-      if @unused_gaps != all_gaps {
-        skipping.far_gaps_dont_matter(all_gaps, word, symbols(sequence), 2 * @longest)
-        skipping.far_gaps_dont_matter(@unused_gaps, word, symbols(sequence), 2 * @longest)
-      }
-    }
-
+    proof no_code_needs_far_gaps(self, sequence)
     return all_gaps
   }
 
+  // At each limit, look for a code that's only within it if the gaps are kept. Past the radius,
+  // that only matters until skipping has found some code.
   radius = @radius() else 0
   for limit in 0..@longest {
-    invariant every id in 0..@codes.size {
-      min(@slips_from(id, sequence, @unused_gaps), limit)
-        >= min(@slips_from(id, sequence, all_gaps), limit)
-    }
+    invariant every id in 0..@codes.size { @skipping_is_harmless(id, sequence, limit) }
 
-    skipping_all = @within(sequence, all_gaps, limit)
-    if limit <= radius or skipping_all.is_empty() {
-      keeping = @within(sequence, @unused_gaps, limit)
-      if keeping.first_where(hit => not skipping_all.any(other => other.id == hit.id))
-          is some(hit) {
-        prove @needs_its_gaps(hit.id, sequence)
+    found = @within(sequence, all_gaps, limit)
+    if limit <= radius or found.is_empty() {
+      hits = @within(sequence, @unused_gaps, limit)
+      if hits.first_where(hit => not found.any(other => other.id == hit.id)) is some(missed) {
+        prove @needs_its_gaps(missed.id, sequence)
         return @unused_gaps
       }
 
-      prove every id in 0..@codes.size {
-        @slips_from(id, sequence, @unused_gaps) > limit
-          or @slips_from(id, sequence, all_gaps) <= limit
-      }
+      prove every id in 0..@codes.size { @skipping_is_harmless(id, sequence, limit + 1) }
     }
 
-    if limit >= radius and not skipping_all.is_empty() {
-      prove @slips_from(skipping_all[0].id, sequence, all_gaps) <= limit
+    if limit >= radius and not found.is_empty() {
+      prove @slips_from(found[0].id, sequence, all_gaps) <= limit
       return all_gaps
     }
   }

@@ -16,3 +16,25 @@ internal proof fn skipping_loses_nothing(set: CodeSet, id: Size, sequence: Str) 
     symbols(sequence),
   )
 }
+
+// Skipping every gap takes this code no farther away, unless it's already `limit` slips or more.
+spec fn CodeSet.skipping_is_harmless(self, id: Int, sequence: Str, limit: Int) -> Bool {
+  require 0 <= id < @codes.size
+
+  @slips_from(id, sequence, @unused_gaps) >= min(@slips_from(id, sequence, all_gaps), limit)
+}
+
+proof fn no_code_needs_far_gaps(set: CodeSet, sequence: Str) {
+  require set.unused_gaps == all_gaps
+    or every at, symbol in symbols(sequence) { at >= 2 * set.longest or not all_gaps.skips(symbol) }
+  claim set.skipped_in(sequence) == all_gaps
+
+  if set.unused_gaps != all_gaps {
+    prove every id, word in set.index.words {
+      set.slips_from(id, sequence, set.unused_gaps) == set.slips_from(id, sequence, all_gaps)
+    } by {
+      skipping.far_gaps_dont_matter(all_gaps, word, symbols(sequence), 2 * set.longest)
+      skipping.far_gaps_dont_matter(set.unused_gaps, word, symbols(sequence), 2 * set.longest)
+    }
+  }
+}
