@@ -50,12 +50,15 @@ fn main() {
 
   pickup_rules = Rules.new(digits + letters, length: 8, distance: 3, quotas: shape)
   var pickups = CodeSet.new()
-  Console.print("{pickups.extend(pickup_rules, 3)}")
+  match pickups.extend(pickup_rules, 3) {
+    :complete(added) => Console.print(added.join(" "))
+    :shortfall(_, missing, cause) => Console.print("{missing} codes are missing: {cause}")
+  }
 }
 ```
 ```text
 code 1: it misses quota 0, with a count of 2
-complete(["GE476245", "CF892857", "QP726839"])
+GE476245 CF892857 QP726839
 ```
 Both ends of a quota and of a stretch are included, and a stretch counts symbols from 0. Groups and stretches may overlap. Issued codes needn't meet the quotas.
 
