@@ -28,6 +28,36 @@ TTGACCAG [insert A at 3] GATTACA
 ```
 demo/main.stet is a longer example.
 
+## Codes in groups
+The reader skips spaces and hyphens, however many there are, before the code or inside it. They aren't slips, and they get no repairs.
+
+```stet
+import my/labels { CodeSet }
+
+fn main() {
+  pickups = CodeSet.new(["GE476245", "GE476938", "CF892857"])
+  for typed in ["GE-476-245", "GE-486-245", "CF 892 857 box 2"] {
+    match pickups.read(typed) {
+      :found(pickup) => {
+        rest = typed[pickup.remainder_start..]
+        Console.print("{pickup.code} {pickup.repairs}, then '{rest}'")
+      }
+      :ambiguous(_, _) | :beyond_radius(_) | :no_codes => Console.print("please type it again")
+    }
+  }
+}
+```
+```text
+GE476245 [], then ''
+GE476245 [replace 8 with 7 at 4], then ''
+CF892857 [], then ' box 2'
+```
+Offsets are bytes in the sequence as you gave it. A symbol that's replaced or removed is at its own offset. An insertion, the remainder and each other end come straight after the last symbol before them that wasn't skipped, or at 0 if there's none. So a gap after the code belongs to the remainder, and doesn't mark the code's end: "GE-476-24 x" has an x in place of its 5.
+
+Only the plain space and the plain hyphen are skipped. A tab, an underscore or a longer dash is a slip. To every call but `read`, a space or a hyphen is a symbol like any other.
+
+**A code with a space or a hyphen of its own still reads back.** If the set has AB-CD, a sequence's hyphens are read as symbols when that brings a code closer, and puts it within the radius or ahead of every other. Otherwise they're skipped, so the set's other codes can still be typed in groups. The same goes for spaces, and if codes have both kinds, both are kept or both are skipped. It's best to leave them out of codes and add them when you print. In a set with both GE476245 and GE-476-245, the first can't be typed in those groups.
+
 ## Quotas
 A quota says how many of a code's symbols may come from a group, in the whole code or in a stretch of it.
 
@@ -79,7 +109,7 @@ A *symbol* is one Unicode code point. A *slip* is one symbol that's replaced, ad
 | `set.radius()` | Returns how many slips are always corrected. It's none if the set is empty, or if one code starts with another. |
 | `set.closest_pairs()`, `set.pairs_within(limit)` | Audit the set's pairs. `distance(a, b)` measures any two texts. |
 | `set.misfits(rules)` | Audits the set against rules. It lists the `id` of each code that misses their length, symbols, runs or quotas, with the `reason` that `add` would give. Distance plays no part. |
-| `set.read(sequence)` | Finds the code at the start of a sequence of any length. |
+| `set.read(sequence)` | Finds the code at the start of a sequence of any length, skipping spaces and hyphens. |
 
 | A reading | Means |
 |-|-|
@@ -104,10 +134,11 @@ A match has the `id`, the `code`, the `repairs` and `remainder_start`. Its posit
 These hold for every set, alphabet and sequence.
 
 **Reading**
-- A code with no more slips than the radius is read as that code, whatever follows it (proved.stet).
-- If a set's codes were all added under the same rules, with a distance of 2n, a code with n slips is never read as another one. It may be ambiguous or beyond the radius.
+- A code with no more slips than the radius is read as that code, whatever follows it (proved.stet). That includes a code with spaces or hyphens of its own. If no code has any, it holds however many are then put before the code or inside it, and there are no more repairs than slips.
+- If no code has a space or a hyphen, all of those are skipped. Otherwise they're kept exactly when "Codes in groups" says. Nothing else is ever skipped. Below, how close a code is and how far off an end is are counted in the symbols that aren't skipped.
+- If a set's codes were all added under the same rules, with a distance of 2n, a code with n slips is never read as another one. It may be ambiguous or beyond the radius. That doesn't hold for a code with a space or a hyphen of its own.
 - A read names one code only if all the others are farther, and otherwise lists exactly those that tie. It says `found` exactly when there are no repairs or they're within the radius.
-- Making the repairs turns the sequence, up to `remainder_start`, into the code. They go from left to right, and each symbol that one replaces or removes is at its offset. No fewer slips could have led there from any code.
+- Apart from what's skipped, making the repairs turns the sequence, up to `remainder_start`, into the code. They go from left to right. Each symbol that one replaces or removes is at its offset, and isn't one that's skipped. Each insertion and each end is at 0, or straight after a symbol that isn't skipped. No fewer slips could have led there from any code.
 - `remainder_start` and `other_remainder_starts` are all the ends that take so few repairs, each once, and none is inside a symbol. The one that's given is the nearest to the code's length in symbols, and the earlier of two.
 
 **Building**
@@ -138,7 +169,8 @@ Most of these are compared with the plain model in tests/model.tests.
 - That `misfits` names the same symbol or run as `add` does, when a code has several that are wrong.
 - The runs that `repeats` lists.
 - Which of its other reasons `Rules.new` gives for a refusal, the id in an `EmptyCode`, and the wording of every message.
-- Which list of repairs is given when several are as short. Only a few examples fix that.
+- Which list of repairs is given when several are as short. Only a few examples fix that. It's tested to be the same list with gaps as without them, apart from the offsets.
+- That this page's examples build in a project that imports the package, and print what's shown (test/readme.sh).
 
 What's proved is compared with that model too, in case a claim is wrong. Those tests include sets with a radius of 2 to 5, and symbols of one to four bytes.
 
@@ -157,3 +189,5 @@ The first three columns grow almost with the square of the number of codes, so m
 Quotas add a few microseconds to each random candidate. 2,000 pickup codes of the shape above take 75 ms, 10,000 take 1.5 s and 50,000 take 2 minutes. `misfits` checks those 50,000 in 11 ms. Giving up on two quotas that clash, such as at least 5 letters and at least 5 digits in 8, takes about 20 s.
 
 Comparing two codes takes time and memory in proportion to the square of their length, and a step of `extend`'s search in order can take the cube: 2 s for codes of 1,000 at distance 600. The table's reads are within the radius. A sequence that's near no code takes longer, up to the cube of the length: about 1 ms for the third set, and up to 10 ms for the second and fourth.
+
+Skipping adds nothing that can be measured to a read of a sequence with no gaps. The gaps that a read passes are scanned again for each slip, so a code with 7 slips among 30 million gaps takes 0.4 s. If some code has a gap of its own, a sequence with gaps is searched both ways. Among 2,000 codes, a clean one in groups then takes about 90 µs and not 3.
