@@ -58,7 +58,6 @@ pub proof fn a_symbol_is_before_its_end(
   prove between[last] == symbol
   texts.text_is_its_symbols(sequence[from..to])
   texts.cut_after_symbols(sequence[from..to], last)
-  prove at == from + texts.offset(between, last)
   a_cut_splits(gaps, sequence, from, at, to)
 }
 
@@ -84,7 +83,6 @@ pub proof fn skipping_is_no_farther_from_a_start(gaps: Gaps, word: [Char], text:
 
   end = lemmas.best_end(word, text)
   skipping_is_no_farther(gaps, word, text[..end])
-  lemmas.less_sequence_is_no_closer(word, gaps.strip(text), gaps.strip(text[..end]).size)
 }
 
 // Gaps that are past twice a word's length make no difference to it.
