@@ -18,8 +18,7 @@
 
 ## Other rules
 - A forbidden run is any piece of text that mustn't appear in a new code. A limit on repeats is a list of such pieces.
-- The reader skips gaps, which are plain spaces and plain hyphens, however many there are. A sequence gives the same kind of reading, code, ties and repairs as it would without them. A tab, an underscore or a longer dash is a slip. To every other call, a gap is a symbol like any other.
-- Offsets are bytes in the sequence as I gave it. A symbol that's replaced or removed is at its own offset. An insertion, the remainder and each other end come straight after the last symbol before them that wasn't skipped, or at 0. What's skipped doesn't count toward the length that the remainder's start is nearest to.
+- The reader skips gaps, which are plain spaces and plain hyphens. A sequence gives the same kind of reading, code, ties and repairs as it would without them. What's skipped doesn't count toward the length that the remainder's start is nearest to.
 - If some code has a gap of its own, that kind of gap is read as a symbol, all through the sequence, when doing so brings a code closer, and that code is then within the radius or closer than any code was. Where there's no radius, an undamaged code counts as within it. A kind of gap that no code has is always skipped.
 - A sequence may have symbols that are in no alphabet, such as N for an unreadable base. Each is a slip like any other.
 - Issued codes needn't meet the rules, and each call that adds codes may have different rules.

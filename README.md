@@ -135,8 +135,8 @@ These hold for every set, alphabet and sequence.
 
 **Reading**
 - A code with no more slips than the radius is read as that code, whatever follows it (proved.stet). That includes a code with spaces or hyphens of its own. If no code has any, it holds however many are then put before the code or inside it, and there are no more repairs than slips.
-- If no code has a space or a hyphen, all of those are skipped. Otherwise they're kept exactly when "Codes in groups" says. Nothing else is ever skipped. Below, how close a code is and how far off an end is are counted in the symbols that aren't skipped.
 - If a set's codes were all added under the same rules, with a distance of 2n, a code with n slips is never read as another one. It may be ambiguous or beyond the radius. That doesn't hold for a code with a space or a hyphen of its own.
+- If no code has a space or a hyphen, all of those are skipped. Otherwise they're kept exactly when "Codes in groups" says. Nothing else is ever skipped. Below, how close a code is and how far off an end is are counted in the symbols that aren't skipped.
 - A read names one code only if all the others are farther, and otherwise lists exactly those that tie. It says `found` exactly when there are no repairs or they're within the radius.
 - Apart from what's skipped, making the repairs turns the sequence, up to `remainder_start`, into the code. They go from left to right. Each symbol that one replaces or removes is at its offset, and isn't one that's skipped. Each insertion and each end is at 0, or straight after a symbol that isn't skipped. No fewer slips could have led there from any code.
 - `remainder_start` and `other_remainder_starts` are all the ends that take so few repairs, each once, and none is inside a symbol. The one that's given is the nearest to the code's length in symbols, and the earlier of two.
