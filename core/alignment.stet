@@ -107,17 +107,18 @@ pub fn align(code: [Char], sequence: Str, gaps: Gaps, slips: Size) -> Alignment 
   proof lemmas.far_symbols_dont_matter(code, gaps.kept(sequence), window.size, slips)
   offsets = gaps.ends(sequence, window)
   table = Table.of(code, window)
+  fewest = table.score(:reading)
   spec witness = lemmas.best_end(code, window)
   var ends = List<Size>()
   for end in 0..window.size + 1 {
     invariant end <= witness or not ends.is_empty()
-    invariant every tied in ends { tied < end and edits(code, window[..tied]) == slips }
-    invariant every count in 0..end { edits(code, window[..count]) != slips or ends.has(count) }
+    invariant every tied in ends { tied < end and edits(code, window[..tied]) == fewest }
+    invariant every count in 0..end { edits(code, window[..count]) != fewest or ends.has(count) }
     invariant every j in 0..ends.size {
       every i in 0..j { ends[i] < ends[j] }
     }
 
-    if table.cell(code.size, end) == slips { ends.push(end) }
+    if table.cell(code.size, end) == fewest { ends.push(end) }
   }
 
   best = ends.min_by(end => (end - code.size).abs()) else panic("the score is one of the cells")
