@@ -1,0 +1,41 @@
+# Reviews
+
+## 2027-01-09, after skipping spaces and hyphens (68f3055)
+All of this was run from a project that imports the package, against a model written apart from it.
+- 100,000 reads of damaged and grouped codes, with symbols of one to four bytes, and with and without gaps in the codes. Kinds, ties, repairs and offsets all follow NOTES.md's rules.
+- 1,500 small extensions under runs and quotas, each with both audits, and every `no_room` checked against all words. No fault.
+- Extreme seeds, counts and quotas, 5,000 ties, codes made of gaps, a code of 1,000 symbols, and 10 million gaps. No panic.
+- Sets of up to 10,000 codes, timed against the build from before the ticket.
+
+Both bugs need a set in which some code has a space or a hyphen of its own. I found none in other sets.
+
+### Bug 1: a code typed perfectly in groups is found as someone else's code
+**Input.** Make a set of the issued code GE-476-945. Add GE476245 at length 8 and distance 3, which is accepted and leaves a radius of 1. Read "GE-476-245".
+
+**Right answer.** It's GE476245 with no repairs. The ticket says that a sequence gives the same code and repairs as it would without its gaps, and "GE476245" and "GE 476 245" both read that way.
+
+**What it did.** It gave `found` for GE-476-945, with "replace 2 with 9 at 7". Neither the radius nor an audit warns of it.
+
+**The package's own codes meet this.** Generate 2,000 pickup codes by README.md's example, and issue them with their hyphens, as GE-476-245. Extend that set by 2,000 under the same rules and the default search, and type the new ones in the same groups.
+- With no slips, 4 are found as an old code. XK277795 is one: "XK-277-795" is found as XK-277-395.
+- With one wrong digit, which is within the radius, 23 of 10,000 reads found another code. With both halves built at distance 4, it was still 14.
+
+NOTES.md's rule on a code's own gaps leads to this answer, and "GE-476-245" is also one slip from GE-476-945, which SPEC.md says must read back at a radius of 1. So the owner may have to choose. But the open question in NOTES.md only admits this cost for two codes that are the same but for their gaps, and README.md said that the other codes can still be typed in groups.
+
+### Bug 2: one issued code with a hyphen makes clean reads 1,600 times slower
+**Input.** Generate 10,000 codes of 25 from 23456789ABCDEFGHJKMNPQRSTVWXYZ at distance 11. Make a set of OLD00-00000-00000-00000-00001 and those, which has a radius of 6. Read each new code, undamaged and ungrouped, with " box 2" after it.
+
+**Right answer.** That takes about 0.1 s, as it did before the ticket, and as it does now without the old code. README.md's figure for a set with such a code is 90 µs a read, and it doesn't say that this grows with the radius.
+
+**What it did.** It gave the right readings in 168 s, or 17 ms each. Grouped codes are about as slow. With codes of 16 at distance 7 it's 3 ms a read, and with 12 at distance 5 it's 0.9 ms, where each took under 10 µs.
+
+### For the owner to decide
+These follow README.md or NOTES.md, and I saw each one. They could still hurt a user.
+1. **Codes issued with hyphens get little from skipping.** With GE-476-245, GE-476-938 and CF-892-857, "GE 476 245", "GE476245" and "GE--476--245" are all beyond the radius. With the old codes of bug 1 typed with spaces, none of 2,000 was found as itself, and 5 were found as another code.
+2. **A code with gaps can be taken for another just beyond the radius.** With A--B and ABCD, "A-BCD" is found as ABCD. With AB-12 and AB12, "AB 12" and "-AB-12" are found as AB12.
+3. **Swapped neighbors can give another code at distance 3,** which README.md's pickup example uses. Of 12,690 swaps in 2,000 such codes, 11 did. BF838988 typed as "BF883988" is found as BY883988.
+4. **A small set accepts a lot.** With only GE476245, "GE476999" is found as that code.
+5. **The wrong case is only caught for A to Z.** With the alphabet ÉÀ, ÉÉ is added beside the issued éé, and ÀÀ is added though the run àà is forbidden.
+6. **An emoji of several symbols gives codes that look alike.** With the alphabet ❤️😀 at length 3, one code is wholly invisible.
+7. **Two new sets with the default seed get the same codes,** so anyone who knows the rules can work out the pickup codes.
+8. **Quotas that clash aren't reported as such.** At least 5 letters and at least 5 digits in 8 gives `gave_up` after 22 s, which suggests that more codes may fit.
