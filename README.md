@@ -56,7 +56,9 @@ Offsets are bytes in the sequence as you gave it. A symbol that's replaced or re
 
 Only the plain space and the plain hyphen are skipped. A tab, an underscore or a longer dash is a slip. To every call but `read`, a space or a hyphen is a symbol like any other.
 
-**A code with a space or a hyphen of its own still reads back.** If the set has AB-CD, a sequence's hyphens are read as symbols when that brings a code closer, and puts it within the radius or ahead of every other. Otherwise they're skipped, so the set's other codes can still be typed in groups. The same goes for spaces, and if codes have both kinds, both are kept or both are skipped. It's best to leave them out of codes and add them when you print. In a set with both GE476245 and GE-476-245, the first can't be typed in those groups.
+**Leave spaces and hyphens out of your codes, and add them when you print.** A code that has its own, such as AB-CD, still reads back, but it makes groups unsafe for the set's other codes. With GE476245 and GE-476-945, "GE-476-245" is found as the second, with one repair.
+
+In such a set, a sequence's hyphens are read as symbols if that brings some code closer, and that code is then within the radius, or closer than any code is with them skipped. Otherwise they're skipped. The same goes for spaces. If the set's codes have both kinds, both are kept or both are skipped.
 
 ## Quotas
 A quota says how many of a code's symbols may come from a group, in the whole code or in a stretch of it.
@@ -134,11 +136,13 @@ A match has the `id`, the `code`, the `repairs` and `remainder_start`. Its posit
 These hold for every set, alphabet and sequence.
 
 **Reading**
-- A code with no more slips than the radius is read as that code, whatever follows it (proved.stet). That includes a code with spaces or hyphens of its own. If no code has any, it holds however many are then put before the code or inside it, and there are no more repairs than slips.
+- A code with no more slips than the radius is read as that code, whatever follows it (proved.stet). That includes a code with spaces or hyphens of its own.
 - If a set's codes were all added under the same rules, with a distance of 2n, a code with n slips is never read as another one. It may be ambiguous or beyond the radius. That doesn't hold for a code with a space or a hyphen of its own.
-- If no code has a space or a hyphen, all of those are skipped. Otherwise they're kept exactly when "Codes in groups" says. Nothing else is ever skipped. Below, how close a code is and how far off an end is are counted in the symbols that aren't skipped.
+- If no code in the set has a space or a hyphen, all of those are skipped, so both rules above hold however a code is grouped. **If any code has one, they only hold when each gap that was added is counted as a slip.** Even a perfect code in groups can then be found as another.
+- In such a set, gaps are kept exactly when "Codes in groups" says. Nothing but gaps is ever skipped. The rules below count slips and lengths in the symbols that aren't skipped.
 - A read names one code only if all the others are farther, and otherwise lists exactly those that tie. It says `found` exactly when there are no repairs or they're within the radius.
-- Apart from what's skipped, making the repairs turns the sequence, up to `remainder_start`, into the code. They go from left to right. Each symbol that one replaces or removes is at its offset, and isn't one that's skipped. Each insertion and each end is at 0, or straight after a symbol that isn't skipped. No fewer slips could have led there from any code.
+- Apart from what's skipped, making the repairs turns the sequence, up to `remainder_start`, into the code. No code could be reached with fewer.
+- The repairs go from left to right. Each symbol that one replaces or removes is at its offset, and isn't one that's skipped. Each insertion and each end is at 0, or straight after a symbol that isn't skipped.
 - `remainder_start` and `other_remainder_starts` are all the ends that take so few repairs, each once, and none is inside a symbol. The one that's given is the nearest to the code's length in symbols, and the earlier of two.
 
 **Building**
