@@ -39,3 +39,41 @@ These follow README.md or NOTES.md, and I saw each one. They could still hurt a 
 6. **An emoji of several symbols gives codes that look alike.** With the alphabet ❤️😀 at length 3, one code is wholly invisible.
 7. **Two new sets with the default seed get the same codes,** so anyone who knows the rules can work out the pickup codes.
 8. **Quotas that clash aren't reported as such.** At least 5 letters and at least 5 digits in 8 gives `gave_up` after 22 s, which suggests that more codes may fit.
+
+## 2027-01-09, a second look, mostly at building sets (bf24fc6)
+The review above was mostly about reading, and its extensions were small. Its two bugs are still open. All of this was run from a project that imports the package.
+- About 100 extensions at realistic sizes: shapes, fixed prefixes and suffixes, sliding limits on G and C, lists of up to 3,000 forbidden words, an alphabet of 2,000 symbols, and up to 50,000 issued codes that are short or numbered in sequence.
+- Where a group's symbols fall in random codes, under 17 sets of rules, against an even draw.
+- Issuing 20,000 codes one call at a time, neighboring seeds, copying and reloading a set, and reading one set from 500 tasks. No fault.
+- A JavaScript build against the native one, with extreme seeds, counts and limits. They gave the same answers.
+- Issued lists with a header, a byte order mark, a trailing space or one very long line. The readings that I looked at follow the rules.
+
+I saw no panic, no new code that breaks a rule, and no new misreading. Both bugs need forbidden runs, and neither gives a wrong code. The *pickup alphabet* and *shape* are those of README.md's example on quotas.
+
+### Bug 3: a list of forbidden words turns seconds into minutes, even if no code could have one
+**Input.** Take the pickup alphabet and shape, length 8 and distance 5. Forbid the 1,000 runs of three letters from BCDFGHJKMN, which stand in for a list of rude words. Extend an empty set by 300, with the default search.
+
+**Right answer.** It's `complete` in about 8 s, as it is with no runs. A code of that shape has only two letters, so the runs rule out nothing. README.md's Speed section gives no cost for runs, says that quotas add a few microseconds to a candidate, and only warns that a shortfall is slow.
+
+**What it did.** It gave `complete` after 81 s, and up to 112 s with other jobs running.
+- With 2,000 random words of 4 to 6 letters as the runs, it took 5 minutes.
+- 3,000 codes at distance 4, which README.md advises for codes that people type, took 70 s with the 1,000 runs, and 19 s without.
+- It happens without quotas too. 250 codes of 8 from 0123456789 at distance 5 took 18 s with the 1,000 runs, and 4 s without, and were the same codes.
+
+### Bug 4: with forbidden runs, random codes bunch a group at the start
+**Input.** Take the pickup alphabet, length 8, distance 3, and a quota of exactly 2 letters. Forbid all 484 pairs of letters, so that no code spells a word. Extend an empty set by 2,000, with the default search.
+
+**Right answer.** The first and last positions have a letter about equally often, in some 570 codes each, since these rules are the same from either end. NOTES.md says that random codes "don't bunch a group at one end", and so did the ticket on quotas (e33f92c).
+
+**What it did.** The positions had a letter in 836, 241, 669, 337, 542, 408, 559 and 408 codes, so the first had twice as many as the last. Seed 1 gave 837 and 385.
+
+With a quota of exactly 1 letter, those runs rule out nothing, and the rules allow the same codes as that ticket's case 7, which asks for at least 150 at each position. The counts were 426, 110, 305, 183, 279, 213, 264 and 220. The second was below 150 for each of the seeds 0 to 9. Without the runs, they're all from 226 to 288.
+
+### For the owner to decide
+These follow README.md or NOTES.md, and I saw each one. They could still hurt a user.
+1. **A `complete` can ignore the seed, and doesn't say so.** 1,000 codes of six digits at distance 3 are random, and differ by seed. Ask for 1,100, and seeds 0 and 12345 both give the same list, which begins 000000, 000111 and 000222. So a private seed doesn't make such pickup codes hard to guess. Only NOTES.md says that the seed is dropped.
+2. **Ordering in batches loses room for good.** With ACGT, length 8, distance 3 and no symbol three times in a row, three calls for 96 give 226 tags and `no_room`. One call for 288 gives 279.
+3. **The default search can give up well short on a shape.** Asking for 400 pickup codes at distance 5 gives 310 and `gave_up`. With `max_refusals` at 6 million, it's `complete`.
+4. **Short old codes can block all longer ones.** Beside the issued 0001 to 3000, there's `no_room` for even one code of 12 digits at distance 3. That's true, but nothing tells the user that a greater length can't help.
+5. **One odd old code blocks a set as the wrong case.** With ACGT, the issued "control1" stops every extension. With Base58, which leaves out O and l on purpose, so does "PromO222", and the forbidden word "hell" is refused.
+6. **One long issued code slows the reading of all the others.** Among 2,000 pickup codes, a line of 1,000 symbols takes a damaged read, with a long remainder, from 0.04 ms to 1.6 ms.
