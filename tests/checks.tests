@@ -1,7 +1,20 @@
 // Compares what the package returns with the model, for several files of tests.
 
-import labels { CodeSet, Pair, Repair }
+import labels { CodeSet, Match, Pair, Repair }
 import ./model
+
+pub fn described(set: CodeSet, sequence: Str) -> Text {
+  match set.read(sequence) {
+    :found(closest) => "found {details(closest)}"
+    :beyond_radius(closest) => "beyond {details(closest)}"
+    :ambiguous(ids, slips) => "ambiguous {ids} at {slips}"
+    :no_codes => "no codes"
+  }
+}
+
+fn details(closest: Match) -> Text {
+  "{closest.id} {closest.repairs} {closest.remainder_start} {closest.other_remainder_starts}"
+}
 
 // Makes the repairs from last to first, so that their offsets stay right, and leaves out what's
 // skipped between them.

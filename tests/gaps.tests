@@ -1,23 +1,10 @@
 // Reads sequences that have spaces and hyphens.
 
 import labels { CodeSet, Match, Reading, Repair }
-import ./checks { expect_model_reading }
+import ./checks { described, expect_model_reading }
 import ./model { Codes, spelled }
 
 fn pickups() -> CodeSet { CodeSet.new(["GE476245", "GE476938", "CF892857"]) }
-
-fn described(set: CodeSet, sequence: Str) -> Text {
-  match set.read(sequence) {
-    :found(closest) => "found {details(closest)}"
-    :beyond_radius(closest) => "beyond {details(closest)}"
-    :ambiguous(ids, slips) => "ambiguous {ids} at {slips}"
-    :no_codes => "no codes"
-  }
-}
-
-fn details(closest: Match) -> Text {
-  "{closest.id} {closest.repairs} {closest.remainder_start} {closest.other_remainder_starts}"
-}
 
 fn pickup(sequence: Str) -> Text { described(pickups(), sequence) }
 

@@ -1,0 +1,91 @@
+// Issues codes that have spaces and hyphens of their own.
+
+import labels { CodeSet, EmptyCode, Match, Misfit, Pair, Quota, Rules, Stretch }
+import ./checks { described }
+
+fn pickup_rules() -> Rules {
+  (digits, letters) = ("23456789", "ABCDEFGHJKMNPQRSTVWXYZ")
+  shape = [
+    Quota { group: letters, least: 2, most: 2, stretch: Stretch { first: 0, last: 1 } },
+    Quota { group: digits, least: 6, most: 6, stretch: Stretch { first: 2, last: 7 } },
+  ]
+
+  Rules.new(digits + letters, length: 8, distance: 3, quotas: shape)
+}
+
+test "a new code keeps its distance from an issued one, less its gaps" {
+  var set = CodeSet.new(["GE-476-945"])
+  expect set.add(pickup_rules(), "GE476245") fails :too_close(id: 0, distance: 1)
+  set.add(pickup_rules(), "GE476238")
+  expect set.radius() == 1
+  expect described(set, "GE-476-238") == "found 1 [] 10 []"
+}
+
+test "the rules are about a code as it's written" {
+  var set = CodeSet.new(["GE-476-945"])
+  expect set.add(pickup_rules(), "GE-476-238") fails :wrong_length(10)
+  expect set.add(pickup_rules(), "GE-47623") fails :unknown_symbol('-')
+  expect set.misfits(pickup_rules()) == [Misfit { id: 0, reason: :wrong_length(10) }]
+}
+
+fn neighbors() -> CodeSet { CodeSet.new(["GE-476-945", "GE476245"]) }
+
+test "codes are listed and returned as they were issued, and audited without their gaps" {
+  set = neighbors()
+  expect set.codes == ["GE-476-945", "GE476245"]
+  expect set.read("GE476945") is :found(Match { code: "GE-476-945", .. })
+  expect set.closest_pairs() == [Pair { first: 0, second: 1, distance: 1 }]
+  expect set.radius() == 0
+}
+
+fn read_neighbor(sequence: Str) -> Text { described(neighbors(), sequence) }
+
+test read_neighbor {
+  "GE-476-245" => "found 1 [] 10 []"
+  "GE 476 945" => "found 0 [] 10 []"
+  "GE476945"   => "found 0 [] 8 []"
+  "GE-476-x45" => "ambiguous [0, 1] at 1"
+}
+
+fn read_pickup(sequence: Str) -> Text {
+  set = CodeSet.new(["GE-476-245", "GE-476-938", "CF-892-857"])
+  expect set.radius() == 1
+  described(set, sequence)
+}
+
+test read_pickup {
+  "GE--476--245" => "found 0 [] 12 []"
+  "GE486245"     => "found 0 [replace 8 with 7 at 3] 8 []"
+  "GE-476x245"   => "found 0 [remove x at 6] 10 []"
+}
+
+test "codes that differ only in gaps are like a code that was issued twice" {
+  set = CodeSet.new(["AB-12", "AB12"])
+  expect set.closest_pairs() == [Pair { first: 0, second: 1, distance: 0 }]
+  expect set.radius() is none
+  expect set.read("AB-12") == :ambiguous(ids: [0, 1], slips: 0)
+  expect labels.distance("GE476245", "GE-476-245") == 0
+}
+
+test "gaps add nothing to a code's length" {
+  var set = CodeSet.new(["A-B-C-"])
+  expect set.radius() == 1
+  expect described(set, "A-B-C-") == "found 0 [] 5 []"
+  expect set.extend(Rules.new("XY", length: 6, distance: 4), 1) == :shortfall([], 1, :no_room)
+}
+
+test "a code of nothing but gaps is refused" {
+  expect CodeSet.new(["AB", "- -"]) fails EmptyCode { id: 1 }
+}
+
+fn complaint(alphabet: Str, length: Int, distance: Int) -> Text {
+  _ = Rules.new(alphabet, length, distance) catch e { return "{e}" }
+  "fine"
+}
+
+test complaint {
+  "AA- ", 8, 0  => "the alphabet has the gap '-'"
+  "A -", 0, 1   => "the alphabet has the gap ' '"
+  "AB-", 8, 3   => "the alphabet has the gap '-'"
+  "A_–\t", 8, 3 => "fine"
+}
