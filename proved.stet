@@ -2,7 +2,6 @@
 // This file is only here for its proofs, and users can't import it.
 
 import ./core/edits as lemmas { edits, symbols }
-import ./core/gaps as skipping { all_gaps }
 import ./core/quotas
 import ./labels { CodeSet, Quota, Rules, distance }
 
@@ -24,83 +23,68 @@ spec fn damaged(word: [Char], slips: [Slip]) -> [Char] {
 }
 
 spec fn turn_into_a_start(slips: [Slip], code: Str, text: Str) -> Bool {
-  damaged(symbols(code), slips).is_prefix_of(symbols(text))
+  damaged(without_gaps(symbols(code)), slips).is_prefix_of(without_gaps(symbols(text)))
 }
 
-// Take any code of any set, make no more slips than the radius, and put anything after it. The code
-// and the slips may have spaces and hyphens of their own.
-pub proof fn damage_is_corrected(set: CodeSet, id: Size, slips: [Slip], sequence: Str) {
-  require id < set.codes.size
+spec fn without_gaps(word: [Char]) -> [Char] {
+  word.filter(symbol => symbol != ' ' and symbol != '-')
+}
+
+// Someone wrote the code in any groups, which needn't be those that it was issued in, and made
+// these slips, which may involve gaps too. The sequence starts with that, in any groups again.
+spec fn came_from(sequence: Str, code: Str, written: [Char], slips: [Slip]) -> Bool {
+  without_gaps(written) == without_gaps(symbols(code))
+    and without_gaps(damaged(written, slips)).is_prefix_of(without_gaps(symbols(sequence)))
+}
+
+// Take any code of any set, make no more slips than the radius, and put anything after it.
+pub proof fn damage_is_corrected(
+  set: CodeSet,
+  id: Size,
+  written: [Char],
+  slips: [Slip],
+  sequence: Str,
+) {
+  require id < set.codes.size, came_from(sequence, set.codes[id], written, slips)
   require set.radius() is some(radius) and slips.size <= radius
-  require turn_into_a_start(slips, set.codes[id], sequence)
   claim set.read(sequence) is :found(closest) and closest.id == id and closest.code == set.codes[id]
-
-  slips_cover_the_edits(slips, set.codes[id], sequence)
-  labels.skipping_loses_nothing(set, id, sequence)
 }
-
-// If no code has a space or a hyphen, any number of those can then be put anywhere as well.
-pub proof fn gaps_are_not_slips(set: CodeSet, id: Size, slips: [Slip], sequence: Str) {
-  require id < set.codes.size, every code in set.codes { has_no_gap(code) }
-  require set.radius() is some(radius) and slips.size <= radius
-  require damaged(symbols(set.codes[id]), slips).is_prefix_of(without_gaps(sequence))
-  claim set.read(sequence) is :found(closest)
-    and closest.id == id
-    and closest.repairs.size <= slips.size
-
-  every_gap_is_skipped(set, sequence)
-  slips_cover_a_start(slips, symbols(set.codes[id]), without_gaps(sequence))
-}
-
-// The reader's claims count slips in what `skipped_in` leaves. If no code has a space or a hyphen,
-// that's all but the spaces and hyphens.
-pub proof fn every_gap_is_skipped(set: CodeSet, sequence: Str) {
-  require every code in set.codes { has_no_gap(code) }
-  claim set.skipped_in(sequence).kept(sequence) == without_gaps(sequence)
-}
-
-// And whatever the codes are, a sequence that has neither is read whole.
-pub proof fn only_gaps_are_skipped(set: CodeSet, sequence: Str) {
-  require has_no_gap(sequence)
-  claim set.skipped_in(sequence).kept(sequence) == symbols(sequence)
-}
-
-spec fn without_gaps(text: Str) -> [Char] {
-  symbols(text).filter(symbol => symbol != ' ' and symbol != '-')
-}
-
-spec fn has_no_gap(text: Str) -> Bool { not symbols(text).has(' ') and not symbols(text).has('-') }
 
 // Whichever code a sequence came from, it took at least as many slips as the read has repairs.
-pub proof fn no_fewer_repairs_would_do(set: CodeSet, id: Size, slips: [Slip], sequence: Str) {
-  require id < set.codes.size, turn_into_a_start(slips, set.codes[id], sequence)
+pub proof fn no_fewer_repairs_would_do(
+  set: CodeSet,
+  id: Size,
+  written: [Char],
+  slips: [Slip],
+  sequence: Str,
+) {
+  require id < set.codes.size, came_from(sequence, set.codes[id], written, slips)
   claim match set.read(sequence) {
     :found(closest) | :beyond_radius(closest) => closest.repairs.size <= slips.size
     :ambiguous(_, fewest) => fewest <= slips.size
     :no_codes => false
   }
-
-  slips_cover_the_edits(slips, set.codes[id], sequence)
-  labels.skipping_loses_nothing(set, id, sequence)
 }
 
-// No fewer slips than the distance turn either text into a start of the other.
+// Gaps aside, no fewer slips than the distance turn either text into a start of the other.
 pub proof fn distance_is_never_too_high(a: Str, b: Str, slips: [Slip]) {
   require turn_into_a_start(slips, a, b)
   claim distance(a, b) == distance(b, a) <= slips.size
 
-  slips_cover_the_edits(slips, a, b)
+  slips_cover_a_start(slips, without_gaps(symbols(a)), without_gaps(symbols(b)))
 }
 
 // And that many are enough.
 pub proof fn distance_is_never_too_low(a: Str, b: Str) {
-  spec forward = way_to_a_start(a, b)
-  spec backward = way_to_a_start(b, a)
+  spec first = without_gaps(symbols(a))
+  spec second = without_gaps(symbols(b))
+  spec forward = way_to_a_start(first, second)
+  spec backward = way_to_a_start(second, first)
   claim turn_into_a_start(forward, a, b) and turn_into_a_start(backward, b, a)
   claim distance(a, b) == min(forward.size, backward.size)
 
-  the_way_arrives(symbols(a), symbols(b)[..lemmas.best_end(symbols(a), symbols(b))], [])
-  the_way_arrives(symbols(b), symbols(a)[..lemmas.best_end(symbols(b), symbols(a))], [])
+  the_way_arrives(first, second[..lemmas.best_end(first, second)], [])
+  the_way_arrives(second, first[..lemmas.best_end(second, first)], [])
 }
 
 // To correct n slips, it's enough to build a set at a distance of 2n + 1.
@@ -111,29 +95,17 @@ pub proof fn distance_buys_its_radius(set: CodeSet, rules: Rules, slips: Size) {
 }
 
 // At a distance of 2n, a code with n slips may be unreadable, but it's never taken for another.
-// That leaves out a code with a space or a hyphen of its own, which skipping may damage further.
 pub proof fn half_the_distance_is_never_misread(
   set: CodeSet,
   rules: Rules,
   id: Size,
+  written: [Char],
   slips: [Slip],
   sequence: Str,
 ) {
-  require id < set.codes.size, labels.is_extension(rules, [], set.codes)
-  require has_no_gap(set.codes[id])
-  require 2 * slips.size <= rules.distance, turn_into_a_start(slips, set.codes[id], sequence)
+  require id < set.codes.size, came_from(sequence, set.codes[id], written, slips)
+  require labels.is_extension(rules, [], set.codes), 2 * slips.size <= rules.distance
   claim if set.read(sequence) is :found(closest) | :beyond_radius(closest) { closest.id == id }
-
-  gaps = set.skipped_in(sequence)
-  slips_cover_the_edits(slips, set.codes[id], sequence)
-  skipping.skipping_is_no_farther_from_a_start(gaps, symbols(set.codes[id]), symbols(sequence))
-  if set.read(sequence) is :found(closest) | :beyond_radius(closest) {
-    lemmas.no_sequence_is_near_both(
-      symbols(set.codes[id]),
-      symbols(closest.code),
-      gaps.kept(sequence),
-    )
-  }
 }
 
 // With a million words or fewer, the default search either completes or shows that there's no room.
@@ -185,13 +157,6 @@ spec fn look_alike(a: [Char], b: [Char]) -> Bool {
   a.size == b.size and every at in 0..a.size { a[at].lower_ascii() == b[at].lower_ascii() }
 }
 
-proof fn slips_cover_the_edits(slips: [Slip], code: Str, text: Str) {
-  require turn_into_a_start(slips, code, text)
-  claim lemmas.edits_to_start(symbols(code), symbols(text)) <= slips.size
-
-  slips_cover_a_start(slips, symbols(code), symbols(text))
-}
-
 proof fn slips_cover_a_start(slips: [Slip], code: [Char], text: [Char]) {
   require damaged(code, slips).is_prefix_of(text)
   claim lemmas.edits_to_start(code, text) <= slips.size
@@ -199,8 +164,10 @@ proof fn slips_cover_a_start(slips: [Slip], code: [Char], text: [Char]) {
   each_slip_is_one_edit(code, slips)
 }
 
-spec fn way_to_a_start(code: Str, text: Str) -> [Slip] {
-  way(symbols(code), symbols(text)[..lemmas.best_end(symbols(code), symbols(text))])
+spec fn way_to_a_start(code: [Char], text: [Char]) -> [Slip] {
+  require text.size <= 1 << 56
+
+  way(code, text[..lemmas.best_end(code, text)])
 }
 
 // Slips that turn a into b, from left to right.

@@ -1,7 +1,9 @@
 // Issues codes that have spaces and hyphens of their own.
 
-import labels { CodeSet, EmptyCode, Match, Misfit, Pair, Quota, Rules, Stretch }
+import labels { CodeSet, EmptyCode, Match, Misfit, Pair, Quota, Reading, Rules, Search, Stretch }
+import random
 import ./checks { described }
+import ./model { Codes, Word, spelled }
 
 fn pickup_rules() -> Rules {
   (digits, letters) = ("23456789", "ABCDEFGHJKMNPQRSTVWXYZ")
@@ -88,4 +90,43 @@ test complaint {
   "A -", 0, 1   => "the alphabet has the gap ' '"
   "AB-", 8, 3   => "the alphabet has the gap '-'"
   "A_–\t", 8, 3 => "fine"
+}
+
+// Puts up to four gaps anywhere in the code, or at its ends.
+fn regrouped(code: Str, edit rng: random.Rng) -> Text {
+  var word = code.char_list()
+  for _ in 0..rng.below(5) {
+    word.insert(rng.below(word.size + 1), if rng.chance(0.5) { '-' } else { ' ' })
+  }
+
+  Text.from_chars(word)
+}
+
+fn with_plain_code(reading: Reading) -> Reading {
+  match reading {
+    :found(closest) => :found(Match { ..closest, code: model.without(model.gaps, closest.code) })
+    :beyond_radius(closest) =>
+      :beyond_radius(Match { ..closest, code: model.without(model.gaps, closest.code) })
+    :ambiguous(_, _) | :no_codes => reading
+  }
+}
+
+test "grouping the issued codes changes no reading, audit or extension" (
+  issued: Codes,
+  input: Word,
+  seed: Int,
+) {
+  var rng = random.new(seed), plain = CodeSet.new(issued.first_items(each(2, 10)).map(spelled))
+  codes = plain.codes.map(code => regrouped(code, edit rng))
+  var grouped = CodeSet.new(codes)
+  expect grouped.radius() == plain.radius()
+  expect grouped.pairs_within(7) == plain.pairs_within(7)
+  for start in plain.codes + [""] {
+    sequence = regrouped(start + spelled(input), edit rng)
+    expect with_plain_code(grouped.read(sequence)) == plain.read(sequence)
+  }
+
+  rules = Rules.new("abé", length: 4, distance: rng.between(1, 4))
+  expect grouped.extend(rules, 5, Search { seed }) == plain.extend(rules, 5, Search { seed })
+  expect grouped.codes[..codes.size] == codes
 }
