@@ -1,11 +1,48 @@
 // Reads sets of a realistic size in which some codes were issued with hyphens.
 
 import labels { CodeSet, Quota, Rules, Stretch }
+import random
+import ./timing
 
 const digits = "23456789"
 const letters = "ABCDEFGHJKMNPQRSTVWXYZ"
 
-fn main() { grouped_and_plain_codes_are_found_as_themselves() }
+fn main() {
+  gaps_in_issued_codes_dont_slow_reading(length: 25, distance: 11)
+  gaps_in_issued_codes_dont_slow_reading(length: 16, distance: 7)
+  gaps_in_issued_codes_dont_slow_reading(length: 8, distance: 3)
+  grouped_and_plain_codes_are_found_as_themselves()
+}
+
+// A read should do the same work whether one code was issued with gaps, or all, or none.
+fn gaps_in_issued_codes_dont_slow_reading(length: Size, distance: Size) {
+  var plain = CodeSet.new(), rng = random.new(length)
+  rules = Rules.new(digits + letters, length, distance)
+  :complete(codes) = plain.extend(rules, 500) else panic("500 codes fit")
+  sequences = codes.flat_map(code => ["{code} box 2", with_gaps(code, edit rng)])
+  for count in [1, codes.size] {
+    set = CodeSet.new(codes[..count].map(code => with_gaps(code, edit rng)) + codes[count..])
+    (usual, time) =
+      timing.best_times(() => read_all(plain, sequences), () => read_all(set, sequences))
+    Console.print("{count} codes of {length} with gaps: {time}, against {usual}")
+    if time > usual * 2 { panic("gaps in the codes more than doubled the time") }
+  }
+}
+
+fn with_gaps(code: Str, edit rng: random.Rng) -> Text {
+  var text: Text = code
+  for _ in 0..rng.between(1, 4) {
+    text.insert(rng.below(text.size + 1), if rng.chance(0.5) { "-" } else { " " })
+  }
+
+  text
+}
+
+fn read_all(set: CodeSet, sequences: [Text]) {
+  for sequence in sequences {
+    if set.read(sequence) is not :found(_) { panic("{sequence} wasn't found") }
+  }
+}
 
 fn grouped_and_plain_codes_are_found_as_themselves() {
   shape = [

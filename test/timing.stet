@@ -1,0 +1,17 @@
+// Compares how long two jobs take, for the scripts in this folder.
+
+// Returns the best time of each. They take turns, so that a busy machine slows both alike.
+pub fn best_times<E>(first: fn() fails E, second: fn() fails E) -> (Duration, Duration) fails E {
+  var best = (1h, 1h)
+  for _ in 0..5 {
+    best = (min(best.0, time_of(first)), min(best.1, time_of(second)))
+  }
+
+  best
+}
+
+fn time_of<E>(job: fn() fails E) -> Duration fails E {
+  start = Clock.monotonic()
+  job()
+  Clock.monotonic() - start
+}
