@@ -1,35 +1,35 @@
 # Notes
 
 ## Open questions
-1. What should happen when a code has a space or a hyphen of its own, such as an issued AB-CD? Skipping that hyphen would make a perfect AB-CD look damaged, or read as another code, against rules 3 and 5. So those rules win on just the sequences where they clash with skipping, as "Other rules" says. The cost is that if a set has both GE476245 and GE-476-245, the first can't be typed in those groups. And an even distance no longer keeps such a code from reading as another just beyond the radius: with A--B and ABCD, "A-BCD" was ambiguous and is now ABCD. Refusing such codes would be simpler, but the ticket leaves making a set and adding as they are.
+None.
 
 ## Rules that must always hold
 1. A code that I've issued is never changed, dropped or moved.
 2. Every new code has my length, uses only my alphabet, has no forbidden run, meets every quota, and is at least my distance from every other code.
-3. A code with no more slips than the reported radius reads back as that code, whatever follows it.
+3. A code with no more slips than the reported radius reads back as that code, whatever follows it, and however it was grouped when it was issued or typed.
 4. The reader never guesses. If several codes are equally close, I'm told all of them.
-5. Apart from what was skipped, the repairs really turn what I gave, up to the remainder, into the code, and no fewer would do. Every offset is true of what I gave.
+5. Apart from gaps, the repairs really turn what I gave, up to the remainder, into the code, and no fewer would do. Every offset is true of what I gave.
 6. If I get fewer codes than I asked for, I'm told so, and the cause that I'm given is true. I'm only told that there's no room if no other code would fit, quotas included.
 7. An audit of pairs shows every closest pair once, in order, with its true distance.
 8. No call panics or runs forever.
 9. No code is ever added beside one that's in the wrong case, and no rules have a run in the wrong case.
 10. An audit against rules lists exactly the codes that miss their length, symbols, runs or quotas, each with a true reason.
-11. Skipping changes neither the reading nor the speed of a sequence that has no space or hyphen.
+11. Skipping changes neither the reading nor the speed of a sequence that has no space or hyphen, and a code that's issued with gaps is read and measured just as it would be without them, and as fast.
+12. If all of a set's codes were added under the same rules at a distance of 2n, a code with n slips is never read as another, with no exception for gaps.
 
 ## Other rules
 - A forbidden run is any piece of text that mustn't appear in a new code. A limit on repeats is a list of such pieces.
-- The reader skips gaps, which are plain spaces and plain hyphens. A sequence gives the same kind of reading, code, ties and repairs as it would without them. What's skipped doesn't count toward the length that the remainder's start is nearest to.
-- If some code has a gap of its own, that kind of gap is read as a symbol, all through the sequence, when doing so brings a code closer, and that code is then within the radius or closer than any code was. Where there's no radius, an undamaged code counts as within it. A kind of gap that no code has is always skipped.
+- A sequence gives the same kind of reading, code, ties and repairs as it would without its gaps. They don't count toward the length that the remainder's start is nearest to, in the sequence or in the code.
 - A sequence may have symbols that are in no alphabet, such as N for an unreadable base. Each is a slip like any other.
 - Issued codes needn't meet the rules, and each call that adds codes may have different rules.
 - A code that was issued twice is kept twice. It's a pair at distance 0, and reads as ambiguous.
-- With one code, the radius is the most slips that are less than half its length.
-- No code is farther from another than the shorter one's length. So a distance above the length is refused, and an issued code that's shorter than the distance leaves room for no new ones.
+- With one code, the radius is the most slips that are less than half its length, less its gaps.
+- No code is farther from another than the shorter one's length, less its gaps. So a distance above the length is refused, and an issued code that's shorter than the distance leaves room for no new ones.
 - A forbidden run that has a symbol from outside the alphabet forbids nothing, unless that's a letter in the wrong case, which is refused.
 - A code meets a quota if the number of its symbols in the stretch that are in the group is from the least to the most, both included. Positions count symbols from 0. A symbol that's in a group twice counts once, and a most above the stretch's size limits nothing.
 - A quota's faults are, in order: an empty group; a symbol from outside the alphabet, in whatever case; a stretch that's empty or not wholly inside the code; and a least that's negative, above the most or above the stretch's size. `Rules.new` names the first quota with a fault, and its first fault.
 - Quotas that no word can meet, together or beside the runs, are accepted and lead to a shortfall.
-- `Rules.new` gives a quota's fault last, and a run in the wrong case just before that. `add` gives a candidate's length, symbols and runs first, then the first quota that it misses, then the wrong case, and then `too_close`. `extend` gives the wrong case before `no_room`, but a count of 0 is always `complete`.
+- `Rules.new` gives a gap in the alphabet first, a quota's fault last, and a run in the wrong case just before that. `add` gives a candidate's length, symbols and runs first, then the first quota that it misses, then the wrong case, and then `too_close`. `extend` gives the wrong case before `no_room`, but a count of 0 is always `complete`.
 - A code that `extend` made is in the wrong case too, if later rules have only its letters' other case.
 - Random codes spread over what the quotas allow, though not exactly evenly, and don't bunch a group at one end.
 - If random codes fall short, `extend` tries again in the alphabet's order and keeps the larger set. Those codes start alike, and don't depend on the seed.

@@ -29,13 +29,13 @@ TTGACCAG [insert A at 3] GATTACA
 demo/main.stet is a longer example.
 
 ## Codes in groups
-The reader skips spaces and hyphens, however many there are, before the code or inside it. They aren't slips, and they get no repairs.
+A *gap* is a plain space or a plain hyphen. **Gaps count for nothing, in a code or in a sequence.** The reader skips them, however many there are, before the code or inside it. They aren't slips, and they get no repairs.
 
 ```stet
 import my/labels { CodeSet }
 
 fn main() {
-  pickups = CodeSet.new(["GE476245", "GE476938", "CF892857"])
+  pickups = CodeSet.new(["GE476245", "GE476938", "CF-892-857"])
   for typed in ["GE-476-245", "GE-486-245", "CF 892 857 box 2"] {
     match pickups.read(typed) {
       :found(pickup) => {
@@ -50,15 +50,19 @@ fn main() {
 ```text
 GE476245 [], then ''
 GE476245 [replace 8 with 7 at 4], then ''
-CF892857 [], then ' box 2'
+CF-892-857 [], then ' box 2'
 ```
 Offsets are bytes in the sequence as you gave it. A symbol that's replaced or removed is at its own offset. An insertion, the remainder and each other end come straight after the last symbol before them that wasn't skipped, or at 0 if there's none. So a gap after the code belongs to the remainder, and doesn't mark the code's end: "GE-476-24 x" has an x in place of its 5.
 
-Only the plain space and the plain hyphen are skipped. A tab, an underscore or a longer dash is a slip. To every call but `read`, a space or a hyphen is a symbol like any other.
+Only the plain space and the plain hyphen are skipped. A tab, an underscore or a longer dash is a slip.
 
-**Leave spaces and hyphens out of your codes, and add them when you print.** A code that has its own, such as AB-CD, still reads back, but it makes groups unsafe for the set's other codes. With GE476245 and GE-476-945, "GE-476-245" is found as the second, with one repair.
-
-In such a set, a sequence's hyphens are read as symbols if that brings some code closer, and that code is then within the radius, or closer than any code is with them skipped. Otherwise they're skipped. The same goes for spaces. If the set's codes have both kinds, both are kept or both are skipped.
+Codes may be issued in groups too, as CF-892-857 is above.
+- Reading, the distance, the radius, the audits of pairs and the distance that a new code keeps all take each code as it would be without its gaps. That includes its length.
+- A code is still listed and returned exactly as it was issued. No repair adds a gap.
+- Codes that differ only in gaps, such as AB-12 and AB12, are like a code that was issued twice. They're a pair at distance 0, and read as ambiguous.
+- `CodeSet.new` refuses a code of nothing but gaps with `EmptyCode`, as it does an empty one.
+- `Rules.new` refuses an alphabet that has a gap, before any other fault. It says `gap_in_alphabet`, with the first one. So new codes have no gaps, and you add those when you print.
+- `add` and `misfits` check the length, symbols, runs and quotas on the text as it's written. At a length of 8, GE-476-238 is refused for its 10 symbols.
 
 ## Quotas
 A quota says how many of a code's symbols may come from a group, in the whole code or in a stretch of it.
@@ -99,13 +103,13 @@ Both ends of a quota and of a stretch are included, and a stretch counts symbols
 **Quotas that no word can meet together are accepted,** and lead to a shortfall. The search in order looks at one quota at a time, so in a large space that may be `gave_up` and not `no_room`.
 
 ## Calls
-A *symbol* is one Unicode code point. A *slip* is one symbol that's replaced, added or lost. The *distance* between two codes is the fewest slips that turn either into a start of the other. Plain edit distance isn't enough, since the text after a code can stand in for what it lost. To correct n slips, ask for a distance of 2n + 1.
+A *symbol* is one Unicode code point. A *slip* is one symbol that's replaced, added or lost. The *distance* between two codes is the fewest slips that turn either into a start of the other, once their gaps are left out. Plain edit distance isn't enough, since the text after a code can stand in for what it lost. To correct n slips, ask for a distance of 2n + 1.
 
 | Call | What it does |
 |-|-|
-| `CodeSet.new(issued)` | Takes the codes that are in use, exactly as they are. It only refuses an empty one. |
+| `CodeSet.new(issued)` | Takes the codes that are in use, exactly as they are. It only refuses one that's empty, or nothing but gaps. |
 | `set.codes` | Lists the codes in the order of their issue. A code's id is its position. Save this list to keep the set. |
-| `Rules.new(alphabet, length, distance, forbidden, quotas)` | Says what new codes have to be like. `repeats(alphabet, 3)` lists the runs AAA, CCC and so on. |
+| `Rules.new(alphabet, length, distance, forbidden, quotas)` | Says what new codes have to be like. The alphabet can't have a gap. `repeats(alphabet, 3)` lists the runs AAA, CCC and so on. |
 | `set.extend(rules, count, search)` | Adds `count` generated codes, or reports a shortfall and keeps those that it found. The optional `Search { seed, max_refusals }` picks other codes, or sets how long it tries. |
 | `set.add(rules, candidate)` | Adds a code of your own, or fails with the reason. |
 | `set.radius()` | Returns how many slips are always corrected. It's none if the set is empty, or if one code starts with another. |
@@ -136,27 +140,26 @@ A match has the `id`, the `code`, the `repairs` and `remainder_start`. Its posit
 These hold for every set, alphabet and sequence.
 
 **Reading**
-- A code with no more slips than the radius is read as that code, whatever follows it (proved.stet). That includes a code with spaces or hyphens of its own.
-- If a set's codes were all added under the same rules, with a distance of 2n, a code with n slips is never read as another one. It may be ambiguous or beyond the radius. That doesn't hold for a code with a space or a hyphen of its own.
-- If no code in the set has a space or a hyphen, all of those are skipped, so both rules above hold however a code is grouped. **If any code has one, they only hold when each gap that was added is counted as a slip.** Even a perfect code in groups can then be found as another.
-- In such a set, gaps are kept exactly when "Codes in groups" says. Nothing but gaps is ever skipped. The rules below count slips and lengths in the symbols that aren't skipped.
+- A code with no more slips than the radius is read as that code, whatever follows it, and however it was grouped when it was issued or typed (proved.stet).
+- If a set's codes were all added under the same rules, with a distance of 2n, a code with n slips is never read as another one, however it's grouped. It may be ambiguous or beyond the radius.
+- Every gap is skipped, in the codes and in the sequence, and nothing else is. The rules below count slips and lengths in the symbols that are left.
 - A read names one code only if all the others are farther, and otherwise lists exactly those that tie. It says `found` exactly when there are no repairs or they're within the radius.
-- Apart from what's skipped, making the repairs turns the sequence, up to `remainder_start`, into the code. No code could be reached with fewer.
-- The repairs go from left to right. Each symbol that one replaces or removes is at its offset, and isn't one that's skipped. Each insertion and each end is at 0, or straight after a symbol that isn't skipped.
+- Apart from gaps, making the repairs turns the sequence, up to `remainder_start`, into the code. No code could be reached with fewer.
+- The repairs go from left to right. Each symbol that one replaces or removes is at its offset, and isn't a gap. Each insertion and each end is at 0, or straight after a symbol that isn't a gap.
 - `remainder_start` and `other_remainder_starts` are all the ends that take so few repairs, each once, and none is inside a symbol. The one that's given is the nearest to the code's length in symbols, and the earlier of two.
 
 **Building**
-- Issued codes are never changed, dropped or moved.
-- `Rules.new` accepts exactly an alphabet that isn't empty and has no symbol twice, a distance from 1 to the length, a length of at most 2^56, runs that aren't empty or in the wrong case, and quotas with none of the four faults. It says `wrong_case` only if nothing but a quota is also wrong, and names the first such run. It says `invalid_quota` only if nothing else is wrong, and names the first such quota and its first fault.
+- Issued codes are never changed, dropped or moved. Making a set fails exactly if one is empty or nothing but gaps.
+- `Rules.new` accepts exactly an alphabet that isn't empty and has no gap and no symbol twice, a distance from 1 to the length, a length of at most 2^56, runs that aren't empty or in the wrong case, and quotas with none of the four faults. If the alphabet has a gap, it names the first, whatever else is wrong. It says `wrong_case` only if nothing but a quota is also wrong, and names the first such run. It says `invalid_quota` only if nothing else is wrong, and names the first such quota and its first fault.
 - Every new code has the right length and symbols, has no forbidden run, meets every quota, and keeps the distance from every code before it. `add` accepts exactly such codes, unless the set has one in the wrong case. A refusal changes nothing, and its reason is true. A quota is only named if the length, symbols and runs are right, and it's the first that's missed, with its true count.
 - If a quota asks for the whole of a stretch that you gave, each position there has a symbol of its group. If it allows none, none has.
 - No code is added beside one that's in the wrong case. `add` names the first of those unless the candidate is misspelled or misses a quota, and so does `extend` unless the count is 0. So if the alphabet has no letter in both cases, `add` never accepts an earlier code in another case of A to Z.
 - `extend` says `complete` only if it added as many codes as you asked for, and otherwise says how many are missing.
 - After `no_room`, no text at all could be added to the set under those rules, quotas included.
-- `extend` only says `gave_up` if there are more words of that length than half of `max_refusals`, which by default is more than a million. Even then, none of the first `max_refusals / 2` words, in the alphabet's order, could still be added. It never says so beside a code that's shorter than the distance.
+- `extend` only says `gave_up` if there are more words of that length than half of `max_refusals`, which by default is more than a million. Even then, none of the first `max_refusals / 2` words, in the alphabet's order, could still be added. It never says so beside a code that's shorter than the distance, less its gaps.
 
 **Measuring**
-- The distance is exactly the fewest slips that turn either text into a start of the other.
+- The distance is exactly the fewest slips that turn either text into a start of the other, once their gaps are left out.
 - The radius is the most slips that are less than half the distance of the closest pair. A set whose codes were all added under the same rules, with a distance of 2n + 1, has a radius of at least n.
 - `misfits` lists exactly the codes that miss the rules' length, symbols, runs or quotas, each once and in order of id. Each reason is true, and is the first of those four that the code misses. It never lists a code that was added under the same rules.
 - An audit of pairs lists all the closest pairs, or all within the limit, and no others, with their true distances. Each comes once, closest first and then in order of the ids.
@@ -194,4 +197,4 @@ Quotas add a few microseconds to each random candidate. 2,000 pickup codes of th
 
 Comparing two codes takes time and memory in proportion to the square of their length, and a step of `extend`'s search in order can take the cube: 2 s for codes of 1,000 at distance 600. The table's reads are within the radius. A sequence that's near no code takes longer, up to the cube of the length: about 1 ms for the third set, and up to 10 ms for the second and fourth.
 
-Skipping adds nothing that can be measured to a read of a sequence with no gaps. The gaps that a read passes are scanned again for each slip, so a code with 7 slips among 30 million gaps takes 0.4 s. If some code has a gap of its own, a sequence with gaps is searched both ways. Among 2,000 codes, a clean one in groups then takes about 90 µs and not 3.
+Skipping adds nothing that can be measured to a read of a sequence with no gaps. The gaps that a read passes are scanned again for each slip, so a code with 7 slips among 30 million gaps takes 0.2 s. Gaps in the issued codes cost a read nothing.

@@ -23,7 +23,8 @@ pub fn CodeSet.add(edit self, rules: Rules, candidate: Str) fails Refusal {
 
   code_rules.check_spelling(rules, candidate)
   if @letters.first_wrong(rules.alphabet) is some(id) { fail :wrong_case(id) }
-  if @index.search(candidate.char_list(), :separation, rules.distance - 1, :first) is [near] {
+  if @index.search(gaps.without_gaps(candidate), :separation, rules.distance - 1, :first)
+      is [near] {
     fail :too_close(id: near.id, distance: near.slips)
   }
 
@@ -109,7 +110,7 @@ fn CodeSet.fill(edit self, rules: Rules, count: Size, search: Search, random_tri
   if @letters.first_wrong(rules.alphabet) is some(id) { return :wrong_case(id) }
 
   // No code is farther from another than the shorter one's length.
-  if @codes.any(code => code.char_count() < rules.distance) { return :no_room }
+  if @index.words.any(word => word.size < rules.distance) { return :no_room }
   for quota in rules.quotas {
     if quotas.rules_out_all(quota, rules.alphabet, rules.length) {
       prove every code: Text { not code_rules.is_well_spelled(rules, code) } by {
@@ -210,7 +211,7 @@ pub spec fn is_true_cause(cause: Cause, rules: Rules, codes: [Text], search: Sea
     :gave_up => casing.are_right(rules.alphabet, codes)
       and search.max_refusals < 2 * word_count(rules)
       and is_full_up_to(rules, codes, search.max_refusals / 2)
-      and every code in codes { symbols(code).size >= rules.distance }
+      and every code in codes { kept(code).size >= rules.distance }
   }
 }
 

@@ -7,14 +7,14 @@ must not panic
 must terminate
 must be proved
 
-part audit, extension, reading, proofs/extension, proofs/reading
+part audit, extension, reading, proofs/extension
 
 import random
 import ./core/alignment
 import ./core/candidates
 import ./core/casing { Letters }
 import ./core/edits as lemmas { edits, edits_to_start, separation, symbols }
-import ./core/gaps as skipping { all_gaps }
+import ./core/gaps { kept }
 import ./core/index { Hit, Index }
 import ./core/order { place, word_count }
 import ./core/quotas
@@ -24,24 +24,22 @@ import ./core/slips { Table }
 // Codes in the order that they were issued. A code's id is its position, and never changes.
 pub type CodeSet {
   pub readonly codes: List<Text>,
+  // The codes without their gaps, which is how they're measured and read.
   index: Index,
   letters: Letters,
   // The distance of the closest pair. With one code it's that code's length, and with none it's 0.
   spacing: Size,
   // The number of symbols in the longest code.
   longest: Size,
-  // The kinds of gap that no code has.
-  unused_gaps: Gaps,
 }
   // A code that's been issued is never changed, dropped or moved.
   claim every method { (old @codes).is_prefix_of(@codes) }
   claim @index.words.size == @codes.size
-  claim every id, word in @index.words { word == symbols(@codes[id]) }
+  claim every id, word in @index.words { word == kept(@codes[id]) }
   claim every word in @index.words { max(@spacing, 1) <= word.size <= @longest }
   claim is_spacing(@index.words, @spacing)
-  claim @letters.words == @index.words
-  claim @unused_gaps.spaces == every word in @index.words { not word.has(' ') }
-  claim @unused_gaps.hyphens == every word in @index.words { not word.has('-') }
+  claim @letters.words.size == @codes.size
+  claim every id, word in @letters.words { word == symbols(@codes[id]) }
 
 // No pair is closer than this, and one is exactly this close.
 spec fn is_spacing(words: [List<Char>], spacing: Int) -> Bool {
@@ -56,9 +54,9 @@ spec fn is_spacing(words: [List<Char>], spacing: Int) -> Bool {
 }
 
 // The distance between two texts, for claims.
-pub spec fn apart(a: Str, b: Str) -> Int { separation(symbols(a), symbols(b)) }
+pub spec fn apart(a: Str, b: Str) -> Int { separation(kept(a), kept(b)) }
 
-// An empty code would match every sequence.
+// A code that's empty, or nothing but gaps, would match every sequence.
 pub data EmptyCode { id: Size }
 
 EmptyCode is Shown {
@@ -68,7 +66,7 @@ EmptyCode is Shown {
 // Makes a set of the codes that are already issued, exactly as they are. They may have any lengths
 // and symbols, and be as close as they happen to be, which the radius and an audit will show.
 pub fn CodeSet.new(issued: [Text] = []) -> CodeSet fails EmptyCode {
-  claim fails == issued.any(code => code.is_empty())
+  claim fails == any code in issued { kept(code).is_empty() }
   claim if succeeds { result.codes == issued }
 
   var set = CodeSet {
@@ -77,11 +75,10 @@ pub fn CodeSet.new(issued: [Text] = []) -> CodeSet fails EmptyCode {
     letters: Letters.new(),
     spacing: 0,
     longest: 0,
-    unused_gaps: all_gaps,
   }
 
   for id, code in issued {
-    if code.is_empty() { fail EmptyCode { id } }
+    if gaps.without_gaps(code).is_empty() { fail EmptyCode { id } }
     set.push(code, clearance: 0)
   }
 
@@ -103,11 +100,11 @@ pub fn CodeSet.radius(self) -> Size? {
 
 // Adds a code that's known to be at least `clearance` from all the others.
 fn CodeSet.push(edit self, code: Str, clearance: Size) {
-  proved require symbols(code).size >= 1
+  proved require kept(code).size >= 1
   proved require every other in @codes { apart(other, code) >= clearance }
   claim @codes == old @codes + [code]
 
-  word = code.char_list()
+  word = gaps.without_gaps(code)
   var spacing = if @codes.is_empty() { word.size } else { @spacing }
   while spacing > clearance {
     invariant spacing <= if @codes.is_empty() { word.size } else { @spacing }
@@ -122,16 +119,16 @@ fn CodeSet.push(edit self, code: Str, clearance: Size) {
   prove every other in @index.words { separation(other, word) >= spacing }
   @spacing = spacing
   @longest = max(@longest, word.size)
-  @unused_gaps.spare(word)
-  @letters.add(@codes.size, word)
+  @letters.add(@codes.size, code.char_list())
   @codes.push(code)
   @index.add(word)
 }
 
-// Returns the fewest slips that turn either code into a start of the other. That can be less than
-// their edit distance, since whatever follows a code can stand in for the symbols that it lost.
+// Returns the fewest slips that turn either code into a start of the other, with their spaces and
+// hyphens skipped. That can be less than their edit distance, since whatever follows a code can
+// stand in for the symbols that it lost.
 pub fn distance(a: Str, b: Str) -> Size {
   claim result == apart(a, b)
 
-  Table.of(a.char_list(), b.char_list()).score(:separation)
+  Table.of(gaps.without_gaps(a), gaps.without_gaps(b)).score(:separation)
 }

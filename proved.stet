@@ -2,6 +2,7 @@
 // This file is only here for its proofs, and users can't import it.
 
 import ./core/edits as lemmas { edits, symbols }
+import ./core/gaps { kept }
 import ./core/quotas
 import ./labels { CodeSet, Quota, Rules, distance }
 
@@ -48,6 +49,8 @@ pub proof fn damage_is_corrected(
   require id < set.codes.size, came_from(sequence, set.codes[id], written, slips)
   require set.radius() is some(radius) and slips.size <= radius
   claim set.read(sequence) is :found(closest) and closest.id == id and closest.code == set.codes[id]
+
+  slips_cover_the_edits(sequence, set.codes[id], written, slips)
 }
 
 // Whichever code a sequence came from, it took at least as many slips as the read has repairs.
@@ -64,6 +67,8 @@ pub proof fn no_fewer_repairs_would_do(
     :ambiguous(_, fewest) => fewest <= slips.size
     :no_codes => false
   }
+
+  slips_cover_the_edits(sequence, set.codes[id], written, slips)
 }
 
 // Gaps aside, no fewer slips than the distance turn either text into a start of the other.
@@ -106,6 +111,11 @@ pub proof fn half_the_distance_is_never_misread(
   require id < set.codes.size, came_from(sequence, set.codes[id], written, slips)
   require labels.is_extension(rules, [], set.codes), 2 * slips.size <= rules.distance
   claim if set.read(sequence) is :found(closest) | :beyond_radius(closest) { closest.id == id }
+
+  slips_cover_the_edits(sequence, set.codes[id], written, slips)
+  if set.read(sequence) is :found(closest) | :beyond_radius(closest) {
+    lemmas.no_sequence_is_near_both(kept(set.codes[id]), kept(closest.code), kept(sequence))
+  }
 }
 
 // With a million words or fewer, the default search either completes or shows that there's no room.
@@ -156,6 +166,23 @@ pub proof fn a_shape_is_kept(rules: Rules, code: Str, others: [Text], quota: Quo
 spec fn look_alike(a: [Char], b: [Char]) -> Bool {
   a.size == b.size and every at in 0..a.size { a[at].lower_ascii() == b[at].lower_ascii() }
 }
+
+proof fn slips_cover_the_edits(sequence: Str, code: Str, written: [Char], slips: [Slip]) {
+  require came_from(sequence, code, written, slips)
+  claim lemmas.edits_to_start(kept(code), kept(sequence)) <= slips.size
+
+  each_slip_is_one_edit(written, slips)
+  gaps.skipping_is_no_farther(written, damaged(written, slips))
+  gaps_are_what_is_skipped(written)
+  gaps_are_what_is_skipped(damaged(written, slips))
+  gaps_are_what_is_skipped(symbols(code))
+  gaps_are_what_is_skipped(symbols(sequence))
+  start = gaps.strip(damaged(written, slips))
+  prove kept(sequence)[..start.size] == start
+  lemmas.less_sequence_is_no_closer(kept(code), kept(sequence), start.size)
+}
+
+proof fn gaps_are_what_is_skipped(word: [Char]) { claim without_gaps(word) == gaps.strip(word) }
 
 proof fn slips_cover_a_start(slips: [Slip], code: [Char], text: [Char]) {
   require damaged(code, slips).is_prefix_of(text)

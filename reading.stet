@@ -4,9 +4,6 @@ part of labels
 
 pub type Repair = alignment.Repair
 
-// Only claims need this, to say what a read skips.
-pub type Gaps = skipping.Gaps
-
 pub data Match {
   id: Size,
   code: Text,
@@ -27,54 +24,51 @@ pub type Reading =
   | ambiguous(ids: List<Size>, slips: Size)
   | no_codes
 
-// Finds the code that takes the fewest slips to turn into a start of the sequence, skipping its
-// spaces and hyphens unless a code needs them for its own. Only the first symbols are looked at, so
-// the sequence can be of any length.
+// Finds the code that takes the fewest slips to turn into a start of the sequence, skipping the
+// spaces and hyphens in both. Only the first symbols are looked at, so the sequence can be of any
+// length.
 pub fn CodeSet.read(self, sequence: Str) -> Reading {
   claim never panics
   claim terminates
 
-  spec skipped = @skipped_in(sequence)
-
   // Damage within the radius always reads as the original.
   claim every id in 0..@codes.size {
-    if @radius() is some(radius) and @slips_from(id, sequence, skipped) <= radius {
+    if @radius() is some(radius) and @slips_from(id, sequence) <= radius {
       result is :found(closest) and closest.id == id
     }
   }
 
   claim match result {
     :found(closest) =>
-      @is_only_match(closest, sequence, skipped) and closest.repairs.size <= (@radius() else 0)
+      @is_only_match(closest, sequence) and closest.repairs.size <= (@radius() else 0)
     :beyond_radius(closest) =>
-      @is_only_match(closest, sequence, skipped) and closest.repairs.size > (@radius() else 0)
-    :ambiguous(ids, slips) => @are_tied(ids, slips, sequence, skipped)
+      @is_only_match(closest, sequence) and closest.repairs.size > (@radius() else 0)
+    :ambiguous(ids, slips) => @are_tied(ids, slips, sequence)
     :no_codes => @codes.is_empty()
   }
 
   claim if result is :found(closest) | :beyond_radius(closest) {
-    closest.restores_its_code(sequence, skipped) and closest.has_every_end(sequence, skipped)
+    closest.restores_its_code(sequence) and closest.has_every_end(sequence)
   }
 
   if @codes.is_empty() { return :no_codes }
-  gaps = @gaps_to_skip(sequence)
-  hits = @nearest(sequence, gaps)
+  hits = @nearest(sequence)
   Hit { id, slips } = hits[0]
 
   // So if one code is within the radius, every other is beyond it.
   prove every i in 0..@codes.size {
     every j in 0..i {
-      @spacing <= @slips_from(j, sequence, gaps) + @slips_from(i, sequence, gaps)
+      @spacing <= @slips_from(j, sequence) + @slips_from(i, sequence)
     }
   } by {
-    lemmas.no_sequence_is_near_both(@index.words[j], @index.words[i], gaps.kept(sequence))
+    lemmas.no_sequence_is_near_both(@index.words[j], @index.words[i], kept(sequence))
   }
 
   if hits.size > 1 {
     return :ambiguous(ids: hits.map(hit => hit.id).sorted(), slips)
   }
 
-  aligned = alignment.align(@index.words[id], sequence, gaps, slips)
+  aligned = alignment.align(@index.words[id], sequence, slips)
   closest = Match {
     id,
     code: @codes[id],
@@ -86,47 +80,9 @@ pub fn CodeSet.read(self, sequence: Str) -> Reading {
   if slips <= (@radius() else 0) { :found(closest) } else { :beyond_radius(closest) }
 }
 
-// Skipping the hyphen in AB-CD would damage that code, if it's one of the set's, and could make it
-// read as another. So a code's own gaps are kept where that's needed to find it with the fewest
-// repairs.
-fn CodeSet.gaps_to_skip(self, sequence: Str) -> Gaps {
-  claim result == @skipped_in(sequence)
-
-  // No code's end can be farther into the sequence than twice its length.
-  if @unused_gaps == all_gaps or not all_gaps.are_among_first(sequence, 2 * @longest) {
-    proof no_code_needs_far_gaps(self, sequence)
-    return all_gaps
-  }
-
-  // At each limit, look for a code that's only within it if the gaps are kept. Past the radius,
-  // that only matters until skipping has found some code.
-  radius = @radius() else 0
-  for limit in 0..@longest {
-    invariant every id in 0..@codes.size { @skipping_is_harmless(id, sequence, limit) }
-
-    found = @within(sequence, all_gaps, limit)
-    if limit <= radius or found.is_empty() {
-      hits = @within(sequence, @unused_gaps, limit)
-      if hits.first_where(hit => not found.any(other => other.id == hit.id)) is some(missed) {
-        prove @needs_its_gaps(missed.id, sequence)
-        return @unused_gaps
-      }
-
-      prove every id in 0..@codes.size { @skipping_is_harmless(id, sequence, limit + 1) }
-    }
-
-    if limit >= radius and not found.is_empty() {
-      prove @slips_from(found[0].id, sequence, all_gaps) <= limit
-      return all_gaps
-    }
-  }
-
-  all_gaps
-}
-
 // Most reads have few slips, and a search with a low limit is far quicker, so the limit starts
 // at 0.
-fn CodeSet.nearest(self, sequence: Str, gaps: Gaps) -> List<Hit> {
+fn CodeSet.nearest(self, sequence: Str) -> List<Hit> {
   proved require not @codes.is_empty()
   claim not result.is_empty()
   claim every j in 0..result.size {
@@ -134,17 +90,17 @@ fn CodeSet.nearest(self, sequence: Str, gaps: Gaps) -> List<Hit> {
   }
 
   claim every hit in result {
-    hit.id < @codes.size and hit.slips == @slips_from(hit.id, sequence, gaps) == result[0].slips
+    hit.id < @codes.size and hit.slips == @slips_from(hit.id, sequence) == result[0].slips
   }
 
   claim every id in 0..@codes.size {
-    @slips_from(id, sequence, gaps) > result[0].slips or any hit in result { hit.id == id }
+    @slips_from(id, sequence) > result[0].slips or any hit in result { hit.id == id }
   }
 
   for limit in 0..@longest + 1 {
-    invariant every id in 0..@codes.size { @slips_from(id, sequence, gaps) >= limit }
+    invariant every id in 0..@codes.size { @slips_from(id, sequence) >= limit }
 
-    hits = @within(sequence, gaps, limit)
+    hits = @within(sequence, limit)
     if not hits.is_empty() { return hits }
   }
 
@@ -152,80 +108,61 @@ fn CodeSet.nearest(self, sequence: Str, gaps: Gaps) -> List<Hit> {
 }
 
 // Returns the codes that take at most this many slips.
-fn CodeSet.within(self, sequence: Str, gaps: Gaps, limit: Size) -> List<Hit> {
+fn CodeSet.within(self, sequence: Str, limit: Size) -> List<Hit> {
   claim every j in 0..result.size {
     every i in 0..j { result[i].id != result[j].id }
   }
 
   claim every hit in result {
-    hit.id < @codes.size and hit.slips == @slips_from(hit.id, sequence, gaps) <= limit
+    hit.id < @codes.size and hit.slips == @slips_from(hit.id, sequence) <= limit
   }
 
   claim every id in 0..@codes.size {
-    @slips_from(id, sequence, gaps) > limit or any hit in result { hit.id == id }
+    @slips_from(id, sequence) > limit or any hit in result { hit.id == id }
   }
 
   window = gaps.first_symbols(sequence, @longest + limit)
   prove every id, word in @index.words {
-    min(edits_to_start(word, window), limit + 1) == min(@slips_from(id, sequence, gaps), limit + 1)
+    min(edits_to_start(word, window), limit + 1) == min(@slips_from(id, sequence), limit + 1)
   } by {
-    lemmas.far_symbols_dont_matter(word, gaps.kept(sequence), window.size, limit)
+    lemmas.far_symbols_dont_matter(word, kept(sequence), window.size, limit)
   }
 
   @index.search(window, :reading, limit, :all)
 }
 
-// A read skips every gap, unless some code needs its own. It then skips the kinds that no code has.
-pub spec fn CodeSet.skipped_in(self, sequence: Str) -> Gaps {
-  is_needed = any id in 0..@codes.size { @needs_its_gaps(id, sequence) }
-  if is_needed { @unused_gaps } else { all_gaps }
-}
-
-// Keeping the codes' own gaps brings this one closer, and it's then within the radius, or closer
-// than any code is without them.
-pub spec fn CodeSet.needs_its_gaps(self, id: Int, sequence: Str) -> Bool {
+// The fewest slips that turn a code into a start of the sequence, less the gaps in both.
+pub spec fn CodeSet.slips_from(self, id: Int, sequence: Str) -> Int {
   require 0 <= id < @codes.size
 
-  slips = @slips_from(id, sequence, @unused_gaps)
-  slips < @slips_from(id, sequence, all_gaps)
-    and (slips <= (@radius() else 0)
-      or every other in 0..@codes.size { slips < @slips_from(other, sequence, all_gaps) })
-}
-
-// The fewest slips that turn a code into a start of the sequence, less the gaps.
-pub spec fn CodeSet.slips_from(self, id: Int, sequence: Str, gaps: Gaps) -> Int {
-  require 0 <= id < @codes.size
-
-  edits_to_start(symbols(@codes[id]), gaps.kept(sequence))
+  edits_to_start(kept(@codes[id]), kept(sequence))
 }
 
 // Every other code is farther from the sequence than this one, which has the fewest repairs.
-pub spec fn CodeSet.is_only_match(self, closest: Match, sequence: Str, gaps: Gaps) -> Bool {
+pub spec fn CodeSet.is_only_match(self, closest: Match, sequence: Str) -> Bool {
   closest.id < @codes.size
     and closest.code == @codes[closest.id]
-    and closest.repairs.size == @slips_from(closest.id, sequence, gaps)
+    and closest.repairs.size == @slips_from(closest.id, sequence)
     and every id in 0..@codes.size {
-      id == closest.id or @slips_from(id, sequence, gaps) > closest.repairs.size
+      id == closest.id or @slips_from(id, sequence) > closest.repairs.size
     }
 }
 
 // Apart from the gaps, making the repairs turns the sequence, up to the remainder, into the code.
-pub spec fn Match.restores_its_code(self, sequence: Str, gaps: Gaps) -> Bool {
-  alignment.after_repairs(sequence, gaps, @repairs, 0, @remainder_start) == some(symbols(@code))
+pub spec fn Match.restores_its_code(self, sequence: Str) -> Bool {
+  alignment.after_repairs(sequence, @repairs, 0, @remainder_start) == some(kept(@code))
 }
 
 // The remainder starts are exactly the places where the code can end with so few repairs. The one
 // that's given is preferred to the others, which are in order.
-pub spec fn Match.has_every_end(self, sequence: Str, gaps: Gaps) -> Bool {
-  alignment.are_best_ends(symbols(@code), sequence, gaps, @remainder_start, @other_remainder_starts)
+pub spec fn Match.has_every_end(self, sequence: Str) -> Bool {
+  alignment.are_best_ends(kept(@code), sequence, @remainder_start, @other_remainder_starts)
 }
 
 // These are several codes, which take exactly this many slips, and all the others take more.
-pub spec fn CodeSet.are_tied(self, ids: [Size], slips: Int, sequence: Str, gaps: Gaps) -> Bool {
+pub spec fn CodeSet.are_tied(self, ids: [Size], slips: Int, sequence: Str) -> Bool {
   ids.size >= 2
     and (every i in 1..ids.size { ids[i - 1] < ids[i] })
-    and (every id in ids {
-      id < @codes.size and @slips_from(id, sequence, gaps) == slips
-    })
-    and every id in 0..@codes.size { ids.has(id) or @slips_from(id, sequence, gaps) > slips }
+    and (every id in ids { id < @codes.size and @slips_from(id, sequence) == slips })
+    and every id in 0..@codes.size { ids.has(id) or @slips_from(id, sequence) > slips }
 }

@@ -6,7 +6,7 @@ must not panic
 part proofs/alignment
 
 import ./edits as lemmas { edits, edits_to_start, symbols }
-import ./gaps as skipping { Gaps }
+import ./gaps { kept }
 import ./slips { Table }
 
 // One step from what was read to the code. `at` is a byte offset in the sequence as it was read.
@@ -28,22 +28,16 @@ Repair is Shown {
 // The symbols from the byte offset `from` to `to`, less the gaps, after the repairs are made. It's
 // none if a repair is out of order, names a gap or a symbol that isn't at its offset, or inserts
 // straight after a gap.
-pub spec fn after_repairs(
-  sequence: Str,
-  gaps: Gaps,
-  repairs: [Repair],
-  from: Int,
-  to: Int,
-) -> [Char]? {
+pub spec fn after_repairs(sequence: Str, repairs: [Repair], from: Int, to: Int) -> [Char]? {
   decreases repairs.size
 
   if not (sequence.is_boundary(from) and sequence.is_boundary(to) and from <= to) { return none }
-  first = repairs.first() else return gaps.kept(sequence[from..to])
+  first = repairs.first() else return kept(sequence[from..to])
   (at, next, found, expected) = change(first)
   if not (from <= at and sequence.is_boundary(at) and gaps.is_end(sequence, next)) { return none }
   if symbols(sequence[at..next]) != found { return none }
-  rest = try after_repairs(sequence, gaps, repairs[1..], next, to)
-  gaps.kept(sequence[from..at]) + expected + rest
+  rest = try after_repairs(sequence, repairs[1..], next, to)
+  kept(sequence[from..at]) + expected + rest
 }
 
 // The offsets where a repair starts and stops, the symbols that it takes out, and those that it
@@ -60,32 +54,22 @@ spec fn change(repair: Repair) -> (Int, Int, [Char], [Char]) {
 pub data Alignment { repairs: List<Repair>, end: Size, other_ends: List<Size> }
 
 // These are all the best ends. The first is preferred to the others, which are in order.
-pub spec fn are_best_ends(
-  code: [Char],
-  sequence: Str,
-  gaps: Gaps,
-  end: Int,
-  others: [Size],
-) -> Bool {
-  is_best_end(code, sequence, gaps, end)
+pub spec fn are_best_ends(code: [Char], sequence: Str, end: Int, others: [Size]) -> Bool {
+  is_best_end(code, sequence, end)
     and (every other in others {
-      is_best_end(code, sequence, gaps, other)
-        and is_preferred(
-          gaps.kept(sequence[..end]).size,
-          gaps.kept(sequence[..other]).size,
-          code.size,
-        )
+      is_best_end(code, sequence, other)
+        and is_preferred(kept(sequence[..end]).size, kept(sequence[..other]).size, code.size)
     })
     and (every i in 1..others.size { others[i - 1] < others[i] })
     and every at in 0..=sequence.size {
-      not is_best_end(code, sequence, gaps, at) or at == end or others.has(at)
+      not is_best_end(code, sequence, at) or at == end or others.has(at)
     }
 }
 
 // This byte offset ends a start of the sequence that's as close to the code as any.
-pub spec fn is_best_end(code: [Char], sequence: Str, gaps: Gaps, at: Int) -> Bool {
+pub spec fn is_best_end(code: [Char], sequence: Str, at: Int) -> Bool {
   gaps.is_end(sequence, at)
-    and edits(code, gaps.kept(sequence[..at])) == edits_to_start(code, gaps.kept(sequence))
+    and edits(code, kept(sequence[..at])) == edits_to_start(code, kept(sequence))
 }
 
 // The first end is nearer the code's length, or it's as near and earlier. All three count symbols.
@@ -97,14 +81,14 @@ pub spec fn is_preferred(end: Int, other: Int, length: Int) -> Bool {
 // Of the ends that take the fewest repairs, this picks the nearest to the code's length, and the
 // earlier of two. So a wrong last symbol is taken to be replaced, and not lost.
 // `slips` is how many the code is known to take, which limits how far its end can be.
-pub fn align(code: [Char], sequence: Str, gaps: Gaps, slips: Size) -> Alignment {
-  proved require slips == edits_to_start(code, gaps.kept(sequence))
+pub fn align(code: [Char], sequence: Str, slips: Size) -> Alignment {
+  proved require slips == edits_to_start(code, kept(sequence))
   claim result.repairs.size == slips
-  claim after_repairs(sequence, gaps, result.repairs, 0, result.end) == some(code)
-  claim are_best_ends(code, sequence, gaps, result.end, result.other_ends)
+  claim after_repairs(sequence, result.repairs, 0, result.end) == some(code)
+  claim are_best_ends(code, sequence, result.end, result.other_ends)
 
   window = gaps.first_symbols(sequence, code.size + slips)
-  proof lemmas.far_symbols_dont_matter(code, gaps.kept(sequence), window.size, slips)
+  proof lemmas.far_symbols_dont_matter(code, kept(sequence), window.size, slips)
   offsets = gaps.ends(sequence, window)
   table = Table.of(code, window)
   fewest = table.score(:reading)
@@ -125,9 +109,8 @@ pub fn align(code: [Char], sequence: Str, gaps: Gaps, slips: Size) -> Alignment 
   others = ends.filter(end => end != best)
   other_ends = others.map(end => offsets[end])
   prove every end in ends { end == best or others.has(end) }
-  proof ends_hold_in_bytes(code, sequence, gaps, window, offsets, best, others, other_ends)
-  repairs =
-    trace_repairs(table, code, window[..best], offsets, proof_only(sequence), proof_only(gaps))
+  proof ends_hold_in_bytes(code, sequence, window, offsets, best, others, other_ends)
+  repairs = trace_repairs(table, code, window[..best], offsets, proof_only(sequence))
   Alignment { repairs, end: offsets[best], other_ends }
 }
 
@@ -139,37 +122,27 @@ fn trace_repairs(
   seen: [Char],
   offsets: [Size],
   sequence: ProofOnly<Text>,
-  gaps: ProofOnly<Gaps>,
 ) -> List<Repair> {
   proved require table.word == code and seen.is_prefix_of(table.query)
   proved require sequence.size <= Size.max_items() and gaps.are_ends(sequence, table.query, offsets)
 
   spec to = offsets[seen.size]
   claim result.size == edits(code, seen)
-  claim after_repairs(sequence, gaps, result, 0, to) == some(code)
+  claim after_repairs(sequence, result, 0, to) == some(code)
 
   var repairs = List<Repair>(), i = code.size, j = seen.size
   while i > 0 or j > 0 {
     invariant repairs.size + edits(code[..i], seen[..j]) == edits(code, seen)
-    invariant after_repairs(sequence, gaps, repairs.reversed(), offsets[j], to) == some(code[i..])
+    invariant after_repairs(sequence, repairs.reversed(), offsets[j], to) == some(code[i..])
     decreases i + j
 
     spec done = repairs.reversed()
     proof if i > 0 {
-      a_symbol_is_inserted(sequence, gaps, done, offsets[j], to, code[i - 1], code[i..])
+      a_symbol_is_inserted(sequence, done, offsets[j], to, code[i - 1], code[i..])
     }
 
     proof if j > 0 {
-      a_symbol_is_passed(
-        sequence,
-        gaps,
-        done,
-        offsets[j - 1],
-        offsets[j],
-        to,
-        seen[j - 1],
-        code[i..],
-      )
+      a_symbol_is_passed(sequence, done, offsets[j - 1], offsets[j], to, seen[j - 1], code[i..])
     }
 
     prove every next: Repair { (repairs + [next]).reversed() == [next] + done }

@@ -2,7 +2,7 @@ import ../tests/checks { repaired }
 import ../tests/model { Code, Word, spelled }
 
 fn aligned(code: Str, sequence: Str) -> Alignment {
-  align(code.char_list(), sequence, skipping.all_gaps, model.slips_to_a_start(code, sequence))
+  align(code.char_list(), sequence, model.slips_to_a_start(code, sequence))
 }
 
 fn described(code: Str, sequence: Str) -> Text {

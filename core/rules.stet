@@ -2,6 +2,7 @@
 
 import ./casing
 import ./edits { symbols }
+import ./gaps
 import ./quotas as code_quotas { Quota, QuotaFault, counted, is_met, is_sound }
 
 pub type Rules {
@@ -11,10 +12,13 @@ pub type Rules {
   pub readonly forbidden: List<Text>,
   pub readonly quotas: List<Quota>,
 } where not alphabet.is_empty() and 1 <= distance <= length
+  claim every symbol in @alphabet { not gaps.is_skipped(symbol) }
   claim casing.are_right(@alphabet, @forbidden)
   claim every quota in @quotas { is_sound(quota, @alphabet, @length) }
 
 pub type InvalidRules =
+  // The alphabet's first space or hyphen. It would count for nothing in a code.
+  | gap_in_alphabet(Char)
   | empty_alphabet
   | repeated_symbol(Char)
   | length_out_of_range(Int)
@@ -28,6 +32,7 @@ pub type InvalidRules =
 InvalidRules is Shown {
   fn text(self) -> Text {
     match self {
+      :gap_in_alphabet(gap) => "the alphabet has the gap '{gap}'"
       :empty_alphabet => "the alphabet is empty"
       :repeated_symbol(symbol) => "the alphabet has {symbol} twice"
       :length_out_of_range(length) => "a code can't have a length of {length}"
@@ -80,7 +85,9 @@ pub fn Rules.new(
       and result.quotas == quotas
   }
 
-  spec is_well_formed = not alphabet.is_empty()
+  spec first_gap = symbols(alphabet).find_where(symbol => gaps.is_skipped(symbol))
+  spec is_well_formed = first_gap is none
+    and not alphabet.is_empty()
     and (every symbol in symbols(alphabet) { symbols(alphabet).count_of(symbol) == 1 })
     and 1 <= distance <= length <= 1 << 56
     and every run in forbidden { not run.is_empty() }
@@ -89,6 +96,7 @@ pub fn Rules.new(
     == (is_right_so_far and every quota in quotas { is_sound(quota, symbols(alphabet), length) })
   claim if fails InvalidRules(why) {
     match why {
+      :gap_in_alphabet(gap) => first_gap is some(at) and gap == symbols(alphabet)[at]
       :wrong_case(named) => is_well_formed and any at, run in forbidden {
         run == named and casing.is_first_wrong(symbols(alphabet), forbidden, at)
       }
@@ -96,11 +104,12 @@ pub fn Rules.new(
         and place < quotas.size
         and code_quotas.is_first_fault(fault, quotas[place], symbols(alphabet), length)
         and every quota in quotas[..place] { is_sound(quota, symbols(alphabet), length) }
-      else => not is_well_formed
+      else => first_gap is none and not is_well_formed
     }
   }
 
   letters = alphabet.char_list()
+  if letters.first_where(gaps.is_gap) is some(gap) { fail :gap_in_alphabet(gap) }
   if letters.is_empty() { fail :empty_alphabet }
   var seen = Set<Char>()
   for at, symbol in letters {

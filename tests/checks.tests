@@ -16,9 +16,9 @@ fn details(closest: Match) -> Text {
   "{closest.id} {closest.repairs} {closest.remainder_start} {closest.other_remainder_starts}"
 }
 
-// Makes the repairs from last to first, so that their offsets stay right, and leaves out what's
-// skipped between them.
-pub fn repaired(seen: Str, repairs: [Repair], skipped: Str = model.gaps) -> Text {
+// Makes the repairs from last to first, so that their offsets stay right, and leaves out the gaps
+// between them.
+pub fn repaired(seen: Str, repairs: [Repair]) -> Text {
   var text = "", next = seen.size
   for repair in reverse repairs {
     (at, before, after) = match repair {
@@ -28,18 +28,17 @@ pub fn repaired(seen: Str, repairs: [Repair], skipped: Str = model.gaps) -> Text
     }
 
     expect seen[at..next].starts_with(before)
-    expect model.cuts(skipped, seen).has(seen[..at + before.size])
-    text = after + model.without(skipped, seen[at + before.size..next]) + text
+    expect model.cuts(seen).has(seen[..at + before.size])
+    text = after + model.without_gaps(seen[at + before.size..next]) + text
     next = at
   }
 
-  model.without(skipped, seen[..next]) + text
+  model.without_gaps(seen[..next]) + text
 }
 
 pub fn expect_model_reading(set: CodeSet, sequence: Str) {
   reading = set.read(sequence)
-  skipped = model.skipped_gaps(set.codes, set.radius() else 0, sequence)
-  slips = set.codes.map(code => model.slips_to_a_start(code, model.without(skipped, sequence)))
+  slips = set.codes.map(code => model.slips_to_a_start(code, sequence))
   fewest = slips.min() else {
     expect reading == :no_codes
     return
@@ -59,9 +58,10 @@ pub fn expect_model_reading(set: CodeSet, sequence: Str) {
   expect (reading is :found(_)) == (fewest <= (set.radius() else 0))
   expect closest.id == nearest[0] and closest.code == set.codes[closest.id]
   expect closest.repairs.size == fewest
-  expect repaired(sequence[..closest.remainder_start], closest.repairs, skipped) == closest.code
+  expect repaired(sequence[..closest.remainder_start], closest.repairs)
+    == model.without_gaps(closest.code)
   expect (closest.remainder_start, closest.other_remainder_starts)
-    == model.ends(closest.code, sequence, skipped)
+    == model.ends(closest.code, sequence)
 }
 
 pub fn expect_model_audit(set: CodeSet) {

@@ -104,9 +104,9 @@ fn regrouped(code: Str, edit rng: random.Rng) -> Text {
 
 fn with_plain_code(reading: Reading) -> Reading {
   match reading {
-    :found(closest) => :found(Match { ..closest, code: model.without(model.gaps, closest.code) })
+    :found(closest) => :found(Match { ..closest, code: model.without_gaps(closest.code) })
     :beyond_radius(closest) =>
-      :beyond_radius(Match { ..closest, code: model.without(model.gaps, closest.code) })
+      :beyond_radius(Match { ..closest, code: model.without_gaps(closest.code) })
     :ambiguous(_, _) | :no_codes => reading
   }
 }

@@ -77,42 +77,30 @@ pub fn edit_distance(from: Str, to: Str) -> Int {
 }
 
 pub fn slips_to_a_start(code: Str, sequence: Str) -> Int {
-  starts(sequence).map(start => edit_distance(code, start)).min() else panic("no starts")
+  plain = without_gaps(code)
+  slips = starts(without_gaps(sequence)).map(start => edit_distance(plain, start))
+  slips.min() else panic("no starts")
 }
 
-pub const gaps = " -"
+const gaps = " -"
 
-pub fn without(skipped: Str, text: Str) -> Text {
-  Text.from_chars(text.char_list().filter(symbol => not skipped.contains("{symbol}")))
+pub fn without_gaps(text: Str) -> Text {
+  Text.from_chars(text.char_list().filter(symbol => not gaps.contains("{symbol}")))
 }
 
-// Returns the gaps that a read skips. `radius` is 0 if the set has none.
-pub fn skipped_gaps(codes: [Text], radius: Size, sequence: Str) -> Text {
-  unused = without(codes.join(""), gaps)
-  skipping = codes.map(code => slips_to_a_start(code, without(gaps, sequence)))
-  for id, code in codes {
-    slips = slips_to_a_start(code, without(unused, sequence))
-    if slips < skipping[id] and slips <= radius or skipping.all(others => slips < others) {
-      return unused
-    }
-  }
-
-  gaps
-}
-
-// Returns the starts of a text that are empty, or end with a symbol that isn't skipped.
-pub fn cuts(skipped: Str, text: Str) -> List<Text> {
-  starts(text).filter(start => not skipped.bytes.any(gap => start.bytes.last() == gap))
+// Returns the starts of a text that are empty, or end with a symbol that isn't a gap.
+pub fn cuts(text: Str) -> List<Text> {
+  starts(text).filter(start => not gaps.bytes.any(gap => start.bytes.last() == gap))
 }
 
 // Returns where the code is taken to end, and the other ends that need as few slips, as byte
 // offsets.
-pub fn ends(code: Str, sequence: Str, skipped: Str = gaps) -> (Size, List<Size>) {
-  fewest = slips_to_a_start(code, without(skipped, sequence))
-  tied =
-    cuts(skipped, sequence).filter(start => edit_distance(code, without(skipped, start)) == fewest)
+pub fn ends(issued: Str, sequence: Str) -> (Size, List<Size>) {
+  code = without_gaps(issued)
+  fewest = slips_to_a_start(code, sequence)
+  tied = cuts(sequence).filter(start => edit_distance(code, without_gaps(start)) == fewest)
   chosen = tied.sorted_by(start => {
-    ((without(skipped, start).char_count() - code.char_count()).abs(), start.size)
+    ((without_gaps(start).char_count() - code.char_count()).abs(), start.size)
   })[0]
 
   (chosen.size, tied.filter(start => start != chosen).map(start => start.size))

@@ -90,6 +90,7 @@ test "all damage within the radius is corrected, for every pair of short codes" 
 test "damage within the radius is corrected when codes and slips have gaps" {
   a = each("aaaa", "a-a-", "-- b", "ab ab")
   for b in model.all_words("ab-", 4) {
+    if b == "----" { continue }  // A set refuses it.
     set = CodeSet.new([a, b])
     if set.radius() is some(radius) { expect corrects(set, "ab -", radius) }
   }

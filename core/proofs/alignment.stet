@@ -1,29 +1,21 @@
 part of alignment
 
 // What comes before the first repair is kept as it is, apart from its gaps.
-proof fn a_good_symbol_is_kept(
-  sequence: Str,
-  gaps: Gaps,
-  repairs: [Repair],
-  from: Int,
-  at: Int,
-  to: Int,
-) {
+proof fn a_good_symbol_is_kept(sequence: Str, repairs: [Repair], from: Int, at: Int, to: Int) {
   require sequence.is_boundary(from), from <= at
-  claim if after_repairs(sequence, gaps, repairs, at, to) is some(rest) {
-    after_repairs(sequence, gaps, repairs, from, to) == some(gaps.kept(sequence[from..at]) + rest)
+  claim if after_repairs(sequence, repairs, at, to) is some(rest) {
+    after_repairs(sequence, repairs, from, to) == some(kept(sequence[from..at]) + rest)
   }
 
-  if after_repairs(sequence, gaps, repairs, at, to) is not none {
+  if after_repairs(sequence, repairs, at, to) is not none {
     stop = if repairs.size == 0 { to } else { change(repairs[0]).0 }
-    skipping.a_cut_splits(gaps, sequence, from, at, stop)
+    gaps.a_cut_splits(sequence, from, at, stop)
   }
 }
 
 // These are the ways back past one symbol of the sequence, which is between two ends.
 proof fn a_symbol_is_passed(
   sequence: Str,
-  gaps: Gaps,
   done: [Repair],
   from: Size,
   end: Size,
@@ -32,33 +24,32 @@ proof fn a_symbol_is_passed(
   rest: [Char],
 ) {
   require gaps.is_end(sequence, from), gaps.is_end(sequence, end)
-  require gaps.kept(sequence[..end]) == gaps.kept(sequence[..from]) + [found]
-  require after_repairs(sequence, gaps, done, end, to) == some(rest)
+  require kept(sequence[..end]) == kept(sequence[..from]) + [found]
+  require after_repairs(sequence, done, end, to) == some(rest)
 
   spec at = end - found.utf8_size()
   claim at >= 0
-  claim after_repairs(sequence, gaps, done, from, to) == some([found] + rest)
-  claim after_repairs(sequence, gaps, [Repair.remove(at, found)] + done, from, to) == some(rest)
+  claim after_repairs(sequence, done, from, to) == some([found] + rest)
+  claim after_repairs(sequence, [Repair.remove(at, found)] + done, from, to) == some(rest)
   claim every expected: Char {
-    after_repairs(sequence, gaps, [Repair.replace(at, found, expected)] + done, from, to)
+    after_repairs(sequence, [Repair.replace(at, found, expected)] + done, from, to)
       == some([expected] + rest)
   }
 
-  skipping.a_symbol_is_before_its_end(gaps, sequence, from, end, found)
-  a_good_symbol_is_kept(sequence, gaps, done, from, end, to)
+  gaps.a_symbol_is_before_its_end(sequence, from, end, found)
+  a_good_symbol_is_kept(sequence, done, from, end, to)
 }
 
 proof fn a_symbol_is_inserted(
   sequence: Str,
-  gaps: Gaps,
   done: [Repair],
   at: Size,
   to: Int,
   expected: Char,
   rest: [Char],
 ) {
-  require gaps.is_end(sequence, at), after_repairs(sequence, gaps, done, at, to) == some(rest)
-  claim after_repairs(sequence, gaps, [Repair.insert(at, expected)] + done, at, to)
+  require gaps.is_end(sequence, at), after_repairs(sequence, done, at, to) == some(rest)
+  claim after_repairs(sequence, [Repair.insert(at, expected)] + done, at, to)
     == some([expected] + rest)
 }
 
@@ -66,17 +57,16 @@ proof fn a_symbol_is_inserted(
 proof fn ends_hold_in_bytes(
   code: [Char],
   sequence: Str,
-  gaps: Gaps,
   window: [Char],
   offsets: [Size],
   best: Int,
   others: [Size],
   other_ends: [Size],
 ) {
-  spec slips = edits_to_start(code, gaps.kept(sequence))
+  spec slips = edits_to_start(code, kept(sequence))
 
-  require window.is_prefix_of(gaps.kept(sequence)), gaps.are_ends(sequence, window, offsets)
-  require window.size == min(code.size + slips, gaps.kept(sequence).size)
+  require window.is_prefix_of(kept(sequence)), gaps.are_ends(sequence, window, offsets)
+  require window.size == min(code.size + slips, kept(sequence).size)
   require 0 <= best <= window.size and every end in others { end <= window.size }
   require every end in 0..=window.size {
     (edits(code, window[..end]) == slips) == (end == best or others.has(end))
@@ -87,29 +77,29 @@ proof fn ends_hold_in_bytes(
   require other_ends.size == others.size
     and every i, end in others { other_ends[i] == offsets[end] }
 
-  claim are_best_ends(code, sequence, gaps, offsets[best], other_ends)
+  claim are_best_ends(code, sequence, offsets[best], other_ends)
 
-  prove is_best_end(code, sequence, gaps, offsets[best])
+  prove is_best_end(code, sequence, offsets[best])
   prove every i, at in other_ends {
-    is_best_end(code, sequence, gaps, at) and gaps.kept(sequence[..at]).size == others[i]
+    is_best_end(code, sequence, at) and kept(sequence[..at]).size == others[i]
   } by {
     prove others.has(others[i]) and edits(code, window[..others[i]]) == slips
   }
 
   // The order is kept.
   prove every i in 1..other_ends.size { other_ends[i - 1] < other_ends[i] } by {
-    skipping.ends_rise(gaps, sequence, other_ends[i - 1], other_ends[i])
+    gaps.ends_rise(sequence, other_ends[i - 1], other_ends[i])
   }
 
   prove every end in others { other_ends.has(offsets[end]) }
 
   // No best end can lie beyond the window.
   prove every at in 0..=sequence.size {
-    if is_best_end(code, sequence, gaps, at) { at == offsets[best] or other_ends.has(at) }
+    if is_best_end(code, sequence, at) { at == offsets[best] or other_ends.has(at) }
   } by {
-    skipping.a_cut_keeps_a_start(gaps, sequence, at)
-    count = gaps.kept(sequence[..at]).size
-    prove count <= window.size and gaps.kept(sequence[..at]) == window[..count]
-    skipping.ends_rise(gaps, sequence, at, offsets[count])
+    gaps.a_cut_keeps_a_start(sequence, at)
+    count = kept(sequence[..at]).size
+    prove count <= window.size and kept(sequence[..at]) == window[..count]
+    gaps.ends_rise(sequence, at, offsets[count])
   }
 }
