@@ -1,0 +1,33 @@
+// Times the default search with 1,000 forbidden words that no code could contain, and without them.
+
+import labels { CodeSet, Quota, Rules, Stretch }
+import ../test/words
+
+const digits = "23456789"
+const letters = "ABCDEFGHJKMNPQRSTVWXYZ"
+
+fn main() {
+  shape = [
+    Quota { group: letters, least: 2, most: 2, stretch: Stretch { first: 0, last: 1 } },
+    Quota { group: digits, least: 6, most: 6, stretch: Stretch { first: 2, last: 7 } },
+  ]
+
+  compare("0123456789", [], count: 250)
+  compare(digits + letters, shape, count: 300)
+}
+
+fn compare(alphabet: Str, quotas: [Quota], count: Size) {
+  rude = words.all_of("BCDFGHJKMN", 3)
+  (plain, usual) = generated(Rules.new(alphabet, length: 8, distance: 5, [], quotas), count)
+  (codes, time) = generated(Rules.new(alphabet, length: 8, distance: 5, rude, quotas), count)
+  Console.print("{count} codes: {time.ms()} ms with the runs, and {usual.ms()} ms without")
+  if time > usual * 2 { panic("the runs more than doubled the time") }
+  if quotas.is_empty() and codes != plain { panic("the runs changed the codes") }
+}
+
+fn generated(rules: Rules, count: Size) -> (List<Text>, Duration) {
+  var set = CodeSet.new()
+  start = Clock.monotonic()
+  :complete(codes) = set.extend(rules, count) else panic("the codes fit")
+  (codes, Clock.monotonic() - start)
+}
