@@ -15,25 +15,23 @@ import ./index { Index }
 import ./mending
 import ./order { is_start, place, word_count, words_before, words_through }
 import ./quotas
-import ./rules { Rules, is_well_spelled }
+import ./rules as code_rules { Rules, ends_in_run, is_well_spelled }
+import ./runs
 import ./texts { encoded }
 
 // Picks each symbol evenly from those that don't complete a forbidden run, and then mends a word
 // that misses a quota.
 pub fn draw(rules: Rules, edit rng: random.Rng) -> Text {
-  var candidate = ""
-  for _ in 0..rules.length {
-    candidate.push_char(rules.alphabet[rng.below(rules.alphabet.size)])
-    if not ends_in_run(rules, candidate) { continue }
+  var word = List<Char>()
+  for at in 0..rules.length {
+    word.push(rules.alphabet[rng.below(rules.alphabet.size)])
+    if not ends_in_run(rules, word) { continue }
 
-    _ = candidate.pop()
-    allowed = rules.alphabet.filter(symbol => not ends_in_run(rules, "{candidate}{symbol}"))
-    candidate.push_char(rng.choice(allowed) else return candidate)
+    allowed = code_rules.allowed_at(rules, word, at)
+    word[at] = rng.choice(allowed) else return Text.from_chars(word[..at])
   }
 
-  if rules.quotas.is_empty() { return candidate }
-  var word = candidate.char_list()
-  mending.mend(rules, edit word, edit rng)
+  if not rules.quotas.is_empty() { mending.mend(rules, edit word, edit rng) }
   Text.from_chars(word)
 }
 
@@ -83,7 +81,7 @@ pub fn Sweep.next(edit self, rules: Rules, codes: Index) -> Text? {
   var start = spell(rules, @picks), candidate = Text.from_chars(start)
   proof texts.symbols_decide_the_bytes(candidate, order.spelled(rules, @picks))
   while @picks.size < rules.length
-      and not ends_in_run(rules, candidate)
+      and not ends_in_run(rules, start)
       and not misses_a_quota(rules, start)
       and not is_crowded_out(rules, codes, start) {
     invariant words_before(rules, @picks) <= from < words_through(rules, @picks)
@@ -186,5 +184,3 @@ fn misses_a_quota(rules: Rules, start: [Char]) -> Bool {
 
   rules.quotas.any(quota => quotas.rules_out(quota, start, rules.length))
 }
-
-fn ends_in_run(rules: Rules, text: Str) -> Bool { rules.forbidden.any(run => text.ends_with(run)) }

@@ -10,7 +10,7 @@ must not panic
 import random
 import ./edits { symbols }
 import ./quotas { Quota, Stretch }
-import ./rules { Rules }
+import ./rules as code_rules { Rules }
 
 // A word that still misses a quota after this many passes is left to be refused. One is usually
 // enough, unless quotas pull against each other.
@@ -19,7 +19,6 @@ const max_passes = 8
 pub fn mend(rules: Rules, edit word: List<Char>, edit rng: random.Rng) {
   var tallies = rules.quotas.map(quota => Tally.new(quota, word))
   var order = List<Size>.filled_by(word.size, at => at)
-  runs = rules.forbidden.map(run => run.char_list())
   for _ in 0..max_passes {
     if tallies.all(tally => tally.is_met()) { return }
     rng.shuffle(edit order)
@@ -29,8 +28,12 @@ pub fn mend(rules: Rules, edit word: List<Char>, edit rng: random.Rng) {
 
       spec before = word
       for edit tally in tallies { tally.count -= tally.share(at, word[at]) }
-      choices = best_symbols(rules.alphabet, tallies, at, banned: completing(runs, word, at))
-      if rng.choice(choices) is some(symbol) { word[at] = symbol }
+      if rng.choice(best_symbols(rules.alphabet, tallies, at)) is some(symbol) { word[at] = symbol }
+      if code_rules.has_run_at(rules, word, at) {
+        allowed = code_rules.allowed_at(rules, word, at)
+        if rng.choice(best_symbols(allowed, tallies, at)) is some(symbol) { word[at] = symbol }
+      }
+
       prove every tally in tallies {
         tally.count + tally.share(at, word[at]) == quotas.counted(tally.quota, word)
       } by {
@@ -79,10 +82,9 @@ fn Tally.covers(self, at: Size) -> Bool { @stretch.first <= at <= @stretch.last 
 fn Tally.share(self, at: Size, symbol: Char) -> Int { Int(@covers(at) and @group.has(symbol)) }
 
 // Returns the symbols that would do the quotas most good at a position that the tallies leave out.
-fn best_symbols(alphabet: [Char], tallies: [Tally], at: Size, banned: [Char]) -> List<Char> {
+fn best_symbols(alphabet: [Char], tallies: [Tally], at: Size) -> List<Char> {
   var best = List<Char>(), highest = -F64.infinity()
   for symbol in alphabet {
-    if banned.has(symbol) { continue }
     var gain = 0.0
     for tally in tallies {
       if tally.share(at, symbol) == 0 { continue }
@@ -99,20 +101,4 @@ fn best_symbols(alphabet: [Char], tallies: [Tally], at: Size, banned: [Char]) ->
   }
 
   best
-}
-
-// Returns the symbols that would complete a forbidden run at this position.
-fn completing(runs: [List<Char>], word: [Char], at: Size) -> List<Char> {
-  proved require at < word.size
-
-  var found = List<Char>()
-  for run in runs {
-    for offset, symbol in run {
-      if word[..at].ends_with(run[..offset]) and word[at + 1..].starts_with(run[offset + 1..]) {
-        found.push(symbol)
-      }
-    }
-  }
-
-  found
 }

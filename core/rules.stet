@@ -4,6 +4,7 @@ import ./casing
 import ./edits { symbols }
 import ./gaps
 import ./quotas as code_quotas { Quota, QuotaFault, counted, is_met, is_sound }
+import ./runs as code_runs { Runs }
 
 pub type Rules {
   pub readonly alphabet: List<Char>,
@@ -11,10 +12,16 @@ pub type Rules {
   pub readonly distance: Size,
   pub readonly forbidden: List<Text>,
   pub readonly quotas: List<Quota>,
+  runs: Runs,
 } where not alphabet.is_empty() and 1 <= distance <= length
   claim every symbol in @alphabet { not gaps.is_skipped(symbol) }
   claim casing.are_right(@alphabet, @forbidden)
+  claim @runs.words.size == @forbidden.size
+  claim every place, word in @runs.words { word == symbols(@forbidden[place]) }
   claim every quota in @quotas { is_sound(quota, @alphabet, @length) }
+
+// Users can only compare a record that has a private field if this is said.
+Rules is Equal
 
 pub type InvalidRules =
   // The alphabet's first space or hyphen. It would count for nothing in a code.
@@ -134,7 +141,35 @@ pub fn Rules.new(
     }
   }
 
-  Rules { alphabet: letters, length, distance, forbidden, quotas }
+  Rules { alphabet: letters, length, distance, forbidden, quotas, runs: Runs.new(forbidden) }
+}
+
+pub fn ends_in_run(rules: Rules, word: [Char]) -> Bool {
+  claim result == any run in rules.forbidden { code_runs.is_ending(symbols(run), word) }
+
+  rules.runs.first_ending(word) is not none
+}
+
+// Returns whether a word has a run that takes in this position, if it has none elsewhere.
+pub fn has_run_at(rules: Rules, word: [Char], at: Size) -> Bool {
+  for last in at..min(at + rules.runs.longest, word.size) {
+    if ends_in_run(rules, word[..last + 1]) { return true }
+  }
+
+  false
+}
+
+// Returns the symbols that would complete no run at this position.
+pub fn allowed_at(rules: Rules, word: [Char], at: Size) -> List<Char> {
+  proved require at < word.size
+
+  var trial = copy word, allowed = List<Char>()
+  for symbol in rules.alphabet {
+    trial[at] = symbol
+    if not has_run_at(rules, trial, at) { allowed.push(symbol) }
+  }
+
+  allowed
 }
 
 // The code meets every rule that doesn't depend on the other codes.
@@ -180,10 +215,13 @@ pub fn check_spelling(rules: Rules, code: Str) fails Refusal {
     if not rules.alphabet.has(symbol) { fail :unknown_symbol(symbol) }
   }
 
-  for run in rules.forbidden {
-    if code.contains(run) { fail :forbidden_run(run) }
+  prove every run in rules.forbidden {
+    code.contains(run) == code_runs.occurs(symbols(run), word)
+  } by {
+    code_runs.a_run_is_in_both_or_neither(run, code)
   }
 
+  if rules.runs.first_in(word) is some(place) { fail :forbidden_run(rules.forbidden[place]) }
   for place, quota in rules.quotas {
     count = code_quotas.count(quota, word)
     if not (quota.least <= count <= quota.most) { fail :missed_quota(place, count) }

@@ -39,6 +39,25 @@ test answer {
   "TTTGG" => "its distance from code 0 is only 2"
 }
 
+test "the run that's named is the first in the list that a candidate has" (runs: Codes) {
+  forbidden = runs.map(spelled)
+  rules = Rules.new("abé", length: 5, distance: 1, forbidden)
+  for candidate in model.all_words("abé", 5) {
+    var set = CodeSet.new()
+    match forbidden.first_where(run => candidate.contains(run)) {
+      some(first) => {
+        expect set.add(rules, candidate) fails :forbidden_run(run) and run == first
+      }
+      none => { expect set.add(rules, candidate) succeeds }
+    }
+  }
+}
+
+test "rules are equal if they were made alike" {
+  expect Rules.new("AC", 4, 3, ["AA"]) == Rules.new("AC", 4, 3, ["AA"])
+  expect Rules.new("AC", 4, 3, ["AA"]) != Rules.new("AC", 4, 3, ["CC"])
+}
+
 type Small = Int where 1 <= it <= 3
 
 test "a candidate is added exactly when the model allows it" (issued: Codes, distance: Small) {

@@ -10,7 +10,7 @@ proof fn a_finished_start_hides_no_code(
 ) {
   require is_start(rules, start), candidate.bytes == encoded(order.spelled(rules, start))
   require start.size == rules.length
-    or (any run in rules.forbidden { candidate.ends_with(run) })
+    or (any run in rules.forbidden { runs.is_ending(symbols(run), order.spelled(rules, start)) })
     or (any quota in rules.quotas {
       quotas.is_out_of_reach(quota, order.spelled(rules, start), rules.length)
     })
@@ -28,12 +28,13 @@ proof fn a_finished_start_hides_no_code(
     order.a_code_has_a_place(rules, word)
     order.a_place_fixes_the_start(rules, start, order.picks_of(rules, word))
     texts.text_is_its_symbols(word)
-    texts.a_start_is_encoded_first(symbols(word), start.size)
+    prove symbols(word)[..start.size] == order.spelled(rules, start)
     prove every run in rules.forbidden {
-      if candidate.ends_with(run) { appears_at(word, run, candidate.size - run.size) }
+      not runs.is_ending(symbols(run), symbols(word)[..start.size])
+    } by {
+      runs.a_run_is_in_both_or_neither(run, word)
     }
 
-    prove symbols(word)[..start.size] == order.spelled(rules, start)
     prove every quota in rules.quotas {
       not quotas.is_out_of_reach(quota, symbols(word)[..start.size], rules.length)
     } by {
