@@ -1,6 +1,7 @@
 // Checks how far the default search gets under quotas, and that it takes under 10 seconds.
 
 import labels { CodeSet, Extension, Quota, Rules, Search, Stretch }
+import ./words
 
 const digits = "23456789"
 const letters = "ABCDEFGHJKMNPQRSTVWXYZ"
@@ -10,6 +11,7 @@ fn main() {
   tags_that_are_almost_all_a()
   pickup_codes_with_a_shape()
   pickup_codes_with_one_letter()
+  for seed in 0..10 { pickup_codes_with_no_letters_side_by_side(seed) }
 }
 
 fn tags_that_are_half_g_or_c() {
@@ -54,6 +56,24 @@ fn pickup_codes_with_one_letter() {
       if count < 150 { panic("only {count} codes have their letter at {at}") }
     }
   }
+}
+
+fn pickup_codes_with_no_letters_side_by_side(seed: Int) {
+  two = letters_by_position(2, seed)
+  if not (480 <= two[0] <= 660 and 480 <= two[7] <= 660 and two.all(count => count >= 350)) {
+    panic("two letters fell in these positions: {two}")
+  }
+
+  one = letters_by_position(1, seed)
+  if one.any(count => count < 150) { panic("one letter fell in these positions: {one}") }
+}
+
+// Returns how many of 2,000 codes have a letter in each position.
+fn letters_by_position(count: Size, seed: Int) -> List<Size> {
+  exactly = Quota { group: letters, least: count, most: count }
+  rules = Rules.new(digits + letters, length: 8, distance: 3, words.all_of(letters, 2), [exactly])
+  :complete(codes) = extended(rules, 2000, Search { seed }) else panic("2,000 codes fit")
+  List.filled_by(8, at => codes.count(code => letters.has(code[at])))
 }
 
 fn shape_of(code: Str) -> Text {
