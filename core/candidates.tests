@@ -106,6 +106,42 @@ test "draws put a group in every position about as often" {
   }
 }
 
+// Returns how many good draws have a symbol of the first quota's group, in each position.
+fn spread(runs: [Text], wanted: [quotas.Quota]) -> List<Int> {
+  words = good_draws(Rules.new("abé", 6, 1, runs, wanted)).map(word => word.char_list())
+  List.filled_by(6, at => words.count(word => wanted[0].group.contains("{word[at]}")))
+}
+
+// Two counts out of 2,000 draws have a standard deviation of up to 32 between them.
+fn expect_alike(a: [Int], b: [Int]) {
+  for at in 0..a.size { expect (a[at] - b[at]).abs() <= 150 }
+}
+
+test "draws favor neither end, so mirroring the rules mirrors their spread" {
+  var rng = random.new(each(0..25))
+  wanted = model.some_quotas("abé", 6, edit rng)
+  runs = rng.sample(model.all_words("abé", rng.between(2, 3)), 4)
+  mirrored_runs = runs.map(run => Text.from_chars(run.char_list().reversed()))
+  mirrored = wanted.map(each_quota => quotas.Quota {
+    ..each_quota,
+    stretch: each_quota.stretch.map(part => quotas.Stretch {
+      first: 5 - part.last,
+      last: 5 - part.first,
+    }),
+  })
+
+  expect_alike(spread(runs, wanted), spread(mirrored_runs, mirrored).reversed())
+}
+
+test "runs that rule out no word leave the spread as it is" {
+  var rng = random.new(each(0..10))
+  count = rng.between(1, 2)
+  wanted = [quota(each("a", "bé"), count, count)]
+  words = model.all_words("abé", 6).filter(word => model.meets(wanted[0], word))
+  idle = model.all_words("abé", count + 2).filter(run => not words.any(word => word.contains(run)))
+  expect_alike(spread(idle.filter(_ => rng.chance(0.7)), wanted), spread([], wanted))
+}
+
 test "draws have every count that a quota allows" {
   words = good_draws(Rules.new("ACGT", 8, 1, [], [quota("GC", 3, 5)]))
   for count in 3..=5 {
