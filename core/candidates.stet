@@ -19,9 +19,14 @@ import ./rules as code_rules { Rules, ends_in_run, is_well_spelled }
 import ./runs
 import ./texts { encoded }
 
-// Picks each symbol evenly from those that don't complete a forbidden run, and then mends a word
-// that misses a quota.
+// Under quotas, this mends a word whose symbols are all picked evenly. Otherwise it picks each
+// symbol evenly from those that don't complete a forbidden run.
 pub fn draw(rules: Rules, edit rng: random.Rng) -> Text {
+  if not rules.quotas.is_empty() {
+    even = List.filled_by(rules.length, _ => rules.alphabet[rng.below(rules.alphabet.size)])
+    return Text.from_chars(mending.mend(rules, even, edit rng))
+  }
+
   var word = List<Char>()
   for at in 0..rules.length {
     word.push(rules.alphabet[rng.below(rules.alphabet.size)])
@@ -31,7 +36,6 @@ pub fn draw(rules: Rules, edit rng: random.Rng) -> Text {
     word[at] = rng.choice(allowed) else return Text.from_chars(word[..at])
   }
 
-  if not rules.quotas.is_empty() { mending.mend(rules, edit word, edit rng) }
   Text.from_chars(word)
 }
 

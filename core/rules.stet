@@ -144,6 +144,8 @@ pub fn Rules.new(
   Rules { alphabet: letters, length, distance, forbidden, quotas, runs: Runs.new(forbidden) }
 }
 
+pub fn has_run(rules: Rules, word: [Char]) -> Bool { rules.runs.first_in(word) is not none }
+
 pub fn ends_in_run(rules: Rules, word: [Char]) -> Bool {
   claim result == any run in rules.forbidden { code_runs.is_ending(symbols(run), word) }
 
