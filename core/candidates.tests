@@ -161,6 +161,17 @@ test "a mended draw has no forbidden run" {
   expect good_draws(rules).size >= 1800
 }
 
+// Left to chance, such a word has about 24 of "a", and changing any one symbol inside makes a run.
+test "draws meet a quota though the runs hold each symbol in place" {
+  count = each(21, 27, 30)
+  rules = Rules.new("ab", 60, 1, ["aa", "bbb"], [quota("a", count, count)])
+  var rng = random.new(1)
+  for _ in 0..100 {
+    word = draw(rules, edit rng)
+    expect word.count("a") == count and not word.contains("aa") and not word.contains("bbb")
+  }
+}
+
 // Moving an "a" to the end breaks two quotas before it mends one.
 test "most draws meet quotas that pull against each other" {
   at_end = quota("a", 4, 4, quotas.Stretch { first: 8, last: 11 })

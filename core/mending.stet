@@ -22,7 +22,7 @@ pub fn mend(rules: Rules, take word: List<Char>, edit rng: random.Rng) -> List<C
   var draft = Draft { tallies: rules.quotas.map(quota => Tally.new(quota, word)), word }
   draft.meet_quotas(rules, avoids_runs: false, edit rng)
   if draft.meets_quotas() and has_run(rules, draft.word) {
-    is_clear = draft.clear_runs(rules, edit rng)
+    is_clear = draft.clear_runs(rules, seeks_quotas: false, edit rng)
     if is_clear { draft.meet_quotas(rules, avoids_runs: true, edit rng) }
   }
 
@@ -51,18 +51,25 @@ fn Draft.meet_quotas(edit self, rules: Rules, avoids_runs: Bool, edit rng: rando
     for edit tally in @tallies {
       if not tally.is_met() { tally.weight *= 2.0 }
     }
+
+    // Tight runs can hold each symbol in place, so that no one change helps.
+    if avoids_runs and not @meets_quotas() {
+      if not @clear_runs(rules, seeks_quotas: true, edit rng) { return }
+    }
   }
 }
 
 // Goes through the word from a random end, and picks each symbol again that completes a run with
-// those before it. That may break a quota. It returns false at a dead end.
-fn Draft.clear_runs(edit self, rules: Rules, edit rng: random.Rng) -> Bool {
+// those before it. That may break a quota. If it seeks the quotas, it also picks each symbol again
+// while one is missed. It returns false at a dead end.
+fn Draft.clear_runs(edit self, rules: Rules, seeks_quotas: Bool, edit rng: random.Rng) -> Bool {
   size = @word.size
   is_forward = rng.chance(0.5)
   for passed in 0..size {
     at = if is_forward { passed } else { size - 1 - passed }
     (from, to) = if is_forward { (0, at + 1) } else { (at, size) }
-    if not has_run_at(rules, @word[from..to], at - from) { continue }
+    is_wanted = seeks_quotas and not @meets_quotas()
+    if not is_wanted and not has_run_at(rules, @word[from..to], at - from) { continue }
     allowed = allowed_at(rules, @word[from..to], at - from)
     if allowed.is_empty() { return false }
     @pick_again(at, allowed, edit rng)

@@ -14,11 +14,13 @@ fn main() {
   ]
 
   two_letters = [Quota { group: letters, least: 2, most: 2 }]
+  four_letters = [Quota { group: letters, least: 4, most: 4 }]
   clash = [Quota { group: letters, least: 5, most: 8 }, Quota { group: digits, least: 5, most: 8 }]
   half = [Quota { group: "GC", least: 6, most: 6 }]
   numbers = Rules.new("0123456789", length: 8, distance: 5)
   pickups = Rules.new(digits + letters, length: 8, distance: 5, quotas: shape)
   spread = Rules.new(digits + letters, length: 8, distance: 6, quotas: two_letters)
+  tight = Rules.new(digits + letters, length: 8, distance: 6, quotas: four_letters)
   clashing = Rules.new(digits + letters, length: 8, distance: 3, quotas: clash)
   tags = Rules.new("ACGT", length: 12, distance: 5, quotas: half)
   long_tags = Rules.new("ACGT", length: 40, distance: 26)
@@ -34,6 +36,7 @@ fn main() {
   expect_little_cost("pickups", pickups, words.drawn_from(digits, 2000, 4, 4))
   expect_little_cost("pickups", pickups, words.drawn_from(digits + letters, 5000, 3, 3))
   expect_little_cost("spread", spread, words.all_of(letters, 2))
+  expect_little_cost("tight", tight, words.all_of(letters, 2))
   expect_little_cost("clashing", clashing, words.drawn_from(digits + letters, 5000, 3, 4))
   expect_little_cost("tags", tags, words.drawn_from("ACGT", 3000, 6, 12))
   expect_little_cost("long tags", long_tags, words.drawn_from("ACGT", 3000, 7, 20))
