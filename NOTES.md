@@ -32,5 +32,4 @@ None.
 - `Rules.new` gives a gap in the alphabet first, a quota's fault last, and a run in the wrong case just before that. `add` gives a candidate's length, symbols and runs first, then the first quota that it misses, then the wrong case, and then `too_close`. `extend` gives the wrong case before `no_room`, but a count of 0 is always `complete`.
 - A code that `extend` made is in the wrong case too, if later rules have only its letters' other case.
 - Random codes spread over what the quotas allow, though not exactly evenly, and don't bunch a group at one end, with forbidden runs or without.
-- If random codes fall short, `extend` tries again in the alphabet's order and keeps the larger set. Those codes start alike, and don't depend on the seed.
-- In that order, all the words with a start that's ruled out cost one refusal. A start is ruled out if it has a forbidden run, or if, whatever symbols came next, one code would be too close or one quota would be missed.
+- When `extend` goes in the alphabet's order, all the words with a start that's ruled out cost one refusal. A start is ruled out if it has a forbidden run, or if, whatever symbols came next, one code would be too close or one quota would be missed.

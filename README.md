@@ -110,7 +110,7 @@ A *symbol* is one Unicode code point. A *slip* is one symbol that's replaced, ad
 | `CodeSet.new(issued)` | Takes the codes that are in use, exactly as they are. It only refuses one that's empty, or nothing but gaps. |
 | `set.codes` | Lists the codes in the order of their issue. A code's id is its position. Save this list to keep the set. |
 | `Rules.new(alphabet, length, distance, forbidden, quotas)` | Says what new codes have to be like. The alphabet can't have a gap. `repeats(alphabet, 3)` lists the runs AAA, CCC and so on. |
-| `set.extend(rules, count, search)` | Adds `count` generated codes, or reports a shortfall and keeps those that it found. The optional `Search { seed, max_refusals }` picks other codes, or sets how long it tries. |
+| `set.extend(rules, count, search)` | Adds `count` generated codes, or reports a shortfall and keeps those that it found. The optional `Search { seed, max_refusals }` picks other codes, unless random ones fall short (see below), or sets how long it tries. |
 | `set.add(rules, candidate)` | Adds a code of your own, or fails with the reason. |
 | `set.radius()` | Returns how many slips are always corrected. It's none if the set is empty, or if one code starts with another. |
 | `set.closest_pairs()`, `set.pairs_within(limit)` | Audit the set's pairs. `distance(a, b)` measures any two texts. |
@@ -134,6 +134,7 @@ A match has the `id`, the `code`, the `repairs` and `remainder_start`. Its posit
 - **Some emoji and accents are several symbols.** An alphabet with ❤️, or with a letter and a separate accent, gains an invisible symbol, and its codes can look too short.
 - **The wrong case is refused.** A letter is in the wrong case if the alphabet lacks it but has its other case. With ACGT, `Rules.new` refuses the run "ggc". While the set has the code "acgt", `add` refuses and `extend` adds nothing. Each says `wrong_case`, with the first such run or id. **That only covers A to Z and a to z,** so with the alphabet ÉÀ, "éé" is just a text of other symbols, and protects nothing. Making a set, reading, auditing and the distance always tell the cases apart.
 - **`extend` needn't find the largest set there is.** It tries random codes, and then goes through the words in order, refusing at once all those with a start that's ruled out. A shortfall of `no_room` means that no code fits beside those that the set now has, though a cleverer choice from the start might have fitted more. `gave_up` means that the search reached `max_refusals`, and many more codes may fit. A limit of twice the number of words, counting those that runs and quotas forbid, is always enough to finish.
+- **Another seed doesn't always pick other codes.** If random codes fall short of the count, `extend` starts again in the alphabet's order, and keeps that list if it's longer. That list is the same for every seed, and easy to guess, and nothing in a `complete` says that you got it. For 1,100 codes of six digits at distance 3, the seeds 0 and 12345 both give a complete list that begins 000000, 000111 and 000222. **A longer code avoids it,** by leaving room for random ones: with seven digits, those seeds give different codes. Just short of that point, as with 1,000 of six digits, the list depends on the seed but ends with codes that were found in order.
 - **Generated codes are no secret,** since the same set, rules and seed give the same ones. So keep used codes in the set, or they're likely to be issued again.
 
 ## What's proved
@@ -171,7 +172,7 @@ The proofs take the claims of std and `random` as given.
 ## What's only tested
 Most of these are compared with the plain model in tests/model.tests.
 - How many codes `extend` fits. In small spaces it's tested to find at least as many as packing in the alphabet's order does, and never fewer when it's asked for more. With a low `max_refusals`, it's tested to get as far as a search that spends one refusal on each start that's ruled out. In a large space, the proofs only cover the first words, and finding codes past those is tested in test/default_search.stet, in test/quotas.stet and at the sizes below.
-- That random codes vary with the seed and from one call to the next, and use the alphabet evenly. And that a set which is saved and loaded goes on to generate the same ones.
+- That random codes vary with the seed and from one call to the next, and use the alphabet evenly. That the example of six digits ignores the seed, and that seven digits don't. And that a set which is saved and loaded goes on to generate the same ones.
 - That random codes can be found under tight quotas, and spread over what those allow without bunching a group at one end, with forbidden runs or without. They aren't exactly even.
 - That thousands of forbidden words at most double a search's time (test/runs.stet), and that gaps in the issued codes don't slow reading (test/grouped_codes.stet). slow/ has both at full size.
 - That `misfits` names the same symbol or run as `add` does, when a code has several that are wrong.

@@ -32,7 +32,8 @@ pub fn CodeSet.add(edit self, rules: Rules, candidate: Str) fails Refusal {
 }
 
 pub data Search {
-  // The same set, rules and search always give the same codes, so they're no secret.
+  // The same set, rules and search always give the same codes, so they're no secret. Where random
+  // codes fall short, the ones that are found in order may be kept, and those ignore the seed.
   seed: Int = 0,
   // Each of the search's two attempts gives up once it has had more candidates refused than this.
   // When it goes in order, all the words with a start that's ruled out count as one.
