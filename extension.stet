@@ -139,6 +139,7 @@ fn CodeSet.fill(edit self, rules: Rules, count: Size, search: Search, random_tri
 
     spec earlier = @codes
     proof every_code_has_a_place(rules)
+    proof no_new_code_has_a_gap(rules)
     if refusals > search.max_refusals { return :gave_up }
     candidate = if refusals < tries {
       candidates.draw(rules, edit rng)
