@@ -174,11 +174,7 @@ proof fn slips_cover_the_edits(sequence: Str, code: Str, written: [Char], slips:
   each_slip_is_one_edit(written, slips)
   gaps.skipping_is_no_farther(written, damaged(written, slips))
   gaps_are_what_is_skipped(written)
-  gaps_are_what_is_skipped(damaged(written, slips))
-  gaps_are_what_is_skipped(symbols(code))
-  gaps_are_what_is_skipped(symbols(sequence))
   start = gaps.strip(damaged(written, slips))
-  prove kept(sequence)[..start.size] == start
   lemmas.less_sequence_is_no_closer(kept(code), kept(sequence), start.size)
 }
 

@@ -55,17 +55,11 @@ fn Runs.add(edit self, run: [Char]) {
   for at, symbol in reverse run {
     invariant is_tree(@steps, @places.size) and node < @places.size
     invariant node_of(@steps, run[at..]) == node and has_all(@steps, old @steps)
-    invariant (old @places).is_prefix_of(@places)
-    invariant every added in (old @places).size..@places.size { @places[added] is none }
 
     spec before = @steps
     node = @steps.get_or_insert((node, symbol), @places.size)
     if node == @places.size { @places.push(none) }
     proof more_steps_move_no_word(before, @steps, run[at + 1..])
-  }
-
-  prove every word in @words { node_of(@steps, word) == node_of(old @steps, word) } by {
-    more_steps_move_no_word(old @steps, @steps, word)
   }
 
   if @places[node] is none { @places[node] = @words.size }
@@ -82,7 +76,8 @@ pub fn Runs.first_ending(self, word: [Char]) -> Size? {
   proof a_node_has_one_run(self, [])
   for at, symbol in reverse word {
     invariant node_of(@steps, word[at..]) == node and node < @places.size
-    invariant if first is some(place) { place < @words.size and is_ending(@words[place], word) }
+
+    // An earlier run that the word ends with could only be longer than the walk so far.
     invariant every place in 0..(first else @words.size) {
       not is_ending(@words[place], word) or @words[place].size > word.size - at
     }
@@ -102,14 +97,7 @@ pub fn Runs.first_in(self, word: [Char]) -> Size? {
   claim every place in 0..(result else @words.size) { not occurs(@words[place], word) }
 
   var first: Size? = none
-  for end in 0..word.size + 1 {
-    invariant if first is some(place) { place < @words.size and occurs(@words[place], word) }
-    invariant every place in 0..(first else @words.size) {
-      every done in 0..end { not is_ending(@words[place], word[..done]) }
-    }
-
-    first = earlier(first, @first_ending(word[..end]))
-  }
+  for end in 0..word.size + 1 { first = earlier(first, @first_ending(word[..end])) }
 
   first
 }

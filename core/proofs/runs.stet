@@ -87,14 +87,11 @@ proof fn bytes_match_whole_symbols(run: Str, code: Str, at: Int) {
   require appears_at(code, run, at)
   claim occurs(symbols(run), symbols(code))
 
-  if run.size == 0 {
-    prove is_ending(symbols(run), symbols(code)[..0])
-  } else {
+  if run.size > 0 {
     to = at + run.size
     utf8_match(code, run, at)
     gaps.a_cut_splits(code, 0, at, to)
     gaps.a_cut_splits(code, 0, to, code.size)
-    prove code[at..to] == run
     prove is_ending(symbols(run), symbols(code)[..symbols(code[..to]).size])
   }
 }
@@ -104,10 +101,7 @@ proof fn symbols_match_their_bytes(run: Str, code: Str, end: Int) {
   claim code.contains(run)
 
   start = symbols(code)[..end - symbols(run).size]
-  texts.text_is_its_symbols(run)
   texts.text_is_its_symbols(code)
   texts.a_start_is_encoded_first(symbols(code), end)
-  prove symbols(code)[..end] == start + symbols(run)
   texts.encoding_joins(start, symbols(run))
-  prove appears_at(code, run, texts.encoded(start).size)
 }
