@@ -14,7 +14,7 @@ None.
 8. No call panics or runs forever.
 9. No code is ever added beside one that's in the wrong case, and no rules have a run in the wrong case.
 10. An audit against rules lists exactly the codes that miss their length, symbols, runs or quotas, each with a true reason.
-11. Skipping changes neither the reading nor the speed of a sequence that has no space or hyphen, and a code that's issued with gaps is read and measured just as it would be without them, and as fast.
+11. Gaps, which are plain spaces and plain hyphens, count for nothing. A code that's issued with them is read and measured just as it would be without them, and as fast. Skipping doesn't slow a sequence that has none.
 12. If all of a set's codes were added under the same rules at a distance of 2n, a code with n slips is never read as another, with no exception for gaps.
 
 ## Other rules

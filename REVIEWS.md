@@ -1,4 +1,5 @@
 # Reviews
+Each review describes the package at the commit that it names. Bugs 1 to 4 have since been fixed, gaps now count for nothing in a code, and README.md says when the seed is ignored.
 
 ## 2027-01-09, after skipping spaces and hyphens (68f3055)
 All of this was run from a project that imports the package, against a model written apart from it.
