@@ -197,7 +197,7 @@ The first three columns grow almost with the square of the number of codes, so m
 
 Quotas add a few microseconds to each random candidate. 2,000 pickup codes of the shape above take 75 ms, 10,000 take 1.5 s and 50,000 take 2 minutes. `misfits` checks those 50,000 in 11 ms. Giving up on two quotas that clash, such as at least 5 letters and at least 5 digits in 8, takes about 20 s.
 
-Forbidden runs are looked up, and not tried one by one, so a list of a few thousand words should at most double a search's time. It adds from nothing to about 60% for each candidate in test/runs.stet, and the most where nearly every word has a run. 300 pickup codes at distance 5 take 8 s with no runs, and the same with 1,000 or 2,000 words that no code could contain. With 3,000 words of three symbols that codes could contain, they take 12 s. Runs do leave less room, which can turn a quick success into a slow shortfall.
+Forbidden runs are looked up, and not tried one by one, so a list of a few thousand words should at most double a search's time. It adds from nothing to about 60% for each candidate in test/runs.stet, and the most where nearly every word has a run. 300 pickup codes at distance 5 take 8 s with no runs, and the same with 1,000 or 2,000 words that no code could contain. With 3,000 words of three symbols that codes could contain, they take 13 s. Runs do leave less room, which can turn a quick success into a slow shortfall.
 
 Comparing two codes takes time and memory in proportion to the square of their length, and a step of `extend`'s search in order can take the cube: 2 s for codes of 1,000 at distance 600. The table's reads are within the radius. A sequence that's near no code takes longer, up to the cube of the length: about 1 ms for the third set, and up to 10 ms for the second and fourth.
 

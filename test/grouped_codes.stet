@@ -39,8 +39,10 @@ fn with_gaps(code: Str, edit rng: random.Rng) -> Text {
 }
 
 fn read_all(set: CodeSet, sequences: [Text]) {
-  for sequence in sequences {
-    if set.read(sequence) is not :found(_) { panic("{sequence} wasn't found") }
+  for _ in 0..25 {
+    for sequence in sequences {
+      if set.read(sequence) is not :found(_) { panic("{sequence} wasn't found") }
+    }
   }
 }
 

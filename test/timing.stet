@@ -1,9 +1,10 @@
 // Compares how long two jobs take, for the scripts in this folder.
 
 // Returns the best time of each. They take turns, so that a busy machine slows both alike.
+// Each should take tens of milliseconds, or one pause by the scheduler can double it.
 pub fn best_times<E>(first: fn() fails E, second: fn() fails E) -> (Duration, Duration) fails E {
   var best = (1h, 1h)
-  for _ in 0..5 {
+  for _ in 0..9 {
     best = (min(best.0, time_of(first)), min(best.1, time_of(second)))
   }
 
