@@ -53,6 +53,11 @@ test "the run that's named is the first in the list that a candidate has" (runs:
   }
 }
 
+test "a run that has a gap, or is longer than a code, forbids nothing" {
+  var set = CodeSet.new()
+  expect set.add(Rules.new("ACGT", 4, 1, ["A-C", "G T", "ACGTA"]), "ACGT") succeeds
+}
+
 test "rules are equal if they were made alike" {
   expect Rules.new("AC", 4, 3, ["AA"]) == Rules.new("AC", 4, 3, ["AA"])
   expect Rules.new("AC", 4, 3, ["AA"]) != Rules.new("AC", 4, 3, ["CC"])

@@ -30,6 +30,16 @@ test "the rules are about a code as it's written" {
   expect set.misfits(pickup_rules()) == [Misfit { id: 0, reason: :wrong_length(10) }]
 }
 
+test "a code that has gaps can be in the wrong case, and still reads" {
+  var set = CodeSet.new(["TTGA-CCAG", "ac-gt ac-gt"])
+  rules = Rules.new("ACGT", length: 8, distance: 3)
+  expect set.extend(rules, 2) == :shortfall([], 2, :wrong_case(1))
+  expect set.add(rules, "GGACGTCG") fails :wrong_case(1)
+  expect set.misfits(rules)
+    == [Misfit { id: 0, reason: :wrong_length(9) }, Misfit { id: 1, reason: :wrong_length(11) }]
+  expect described(set, "acgtacgt") == "found 1 [] 8 []"
+}
+
 fn neighbors() -> CodeSet { CodeSet.new(["GE-476-945", "GE476245"]) }
 
 test "codes are listed and returned as they were issued, and audited without their gaps" {
@@ -67,6 +77,15 @@ test "codes that differ only in gaps are like a code that was issued twice" {
   expect set.radius() is none
   expect set.read("AB-12") == :ambiguous(ids: [0, 1], slips: 0)
   expect labels.distance("GE476245", "GE-476-245") == 0
+}
+
+test "a code that starts another is still found where the other doesn't follow" {
+  set = CodeSet.new(["AB-CD-E", "ABC DE-FG", "XY-ZW-V"])
+  expect set.radius() is none
+  expect set.closest_pairs() == [Pair { first: 0, second: 1, distance: 0 }]
+  expect described(set, "AB CDE") == "found 0 [] 6 []"
+  expect described(set, "ABCDEFG") == "ambiguous [0, 1] at 0"
+  expect described(set, "XYZW!") == "beyond 2 [replace ! with V at 4] 5 [4]"
 }
 
 test "gaps add nothing to a code's length" {

@@ -1,5 +1,6 @@
 import labels { CodeSet, InvalidRules, Misfit, Quota, Refusal, Rules, Search, Stretch }
 import random
+import ../test/pickups
 import ./model { Codes, Constraints, spelled }
 
 fn whole(group: Str, least: Int, most: Int) -> Quota { Quota { group, least, most } }
@@ -199,4 +200,34 @@ test "a shape that can't be met soon ends in no room" {
 test "empty quotas give the codes that the seed has always given" {
   var set = CodeSet.new()
   expect set.extend(tag_rules([]), 3) == :complete(["GGACGTCG", "TTAAGCCG", "GTTACTAT"])
+}
+
+fn first_codes(rules: Rules, count: Size, seed: Int = 0) -> Text {
+  var set = CodeSet.new()
+  :complete(added) = set.extend(rules, count, Search { seed }) else panic("there's room")
+  added.join(" ")
+}
+
+fn with_letters_apart(letters: Size) -> Rules {
+  pairs = model.all_words(pickups.letters, 2)
+  Rules.new(pickups.alphabet, 8, 3, pairs, [whole(pickups.letters, letters, letters)])
+}
+
+test "rules with both runs and quotas give the codes that their seed has always given" {
+  expect first_codes(with_letters_apart(2), 5) == "9T59339D 52496F5P 7J2R2767 4B78327J H9353X52"
+  expect first_codes(with_letters_apart(4), 4) == "Z37X5F3Z 2R7F6P9E D8F8J47Y Z9G6Y3G2"
+  expect first_codes(Rules.new("ab", 20, 1, ["aa", "bbb"], [whole("a", 7, 7)]), 3)
+    == "bbabbabbabababbabbab abbabbabbabbabbabbab bababbabbabbabbababb"
+  expect first_codes(Rules.new("ACGT", 12, 3, ["GG", "CCC"], [whole("GC", 9, 9)]), 3, seed: -7)
+    == "TCGCCGAACGCC GCGCGACGCACA ACGCGTCGCGCT"
+}
+
+// The order shows where the random codes stop and the sweep takes over.
+test "a quota that few words meet gives them in the order that it always has" {
+  var set = CodeSet.new()
+  expect set.extend(Rules.new("ACGT", 6, 1, quotas: [whole("A", 5, 6)]), 20)
+    == :shortfall(set.codes, missing: 1, cause: :no_room)
+  expect set.codes.size == 19
+  expect set.codes[..3].join(" ") == "AAAAAC AAAAAA AAAAAT"
+  expect set.codes[15..].join(" ") == "ACAAAA AAACAA ATAAAA AAAATA"
 }

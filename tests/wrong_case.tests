@@ -11,6 +11,7 @@ test complaint {
   "ACGT", ["AAA", "GGc", "ttt"] => "the forbidden run GGc has a letter in the wrong case"
   "acgt", ["GGC"]               => "the forbidden run GGC has a letter in the wrong case"
   "ACGT", ["NNa"]               => "the forbidden run NNa has a letter in the wrong case"
+  "ACGT", ["a-c"]               => "the forbidden run a-c has a letter in the wrong case"
   "ACGT", ["UUU", "uuu"]        => "fine"
   "aAbB", ["aa", "BB"]          => "fine"
   "ÉÀ[@", ["éé", "\{`"]         => "fine"
