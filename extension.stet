@@ -123,9 +123,9 @@ fn CodeSet.fill(edit self, rules: Rules, count: Size, search: Search, random_tri
   }
 
   // With one stream for a seed, a second call would begin by proposing the first one's codes.
-  var rng = random.stream(search.seed, @codes.size), sweep = candidates.Sweep.new()
+  var rng = random.stream(search.seed, @codes.size), sweep = Sweep.new()
   var missing = count, refusals = 0
-  var tries = random_tries, scout = candidates.Sweep.new()
+  var tries = random_tries, scout = Sweep.new()
   while missing > 0 {
     invariant @codes.size + missing == old @codes.size + count
     invariant casing.are_right(rules.alphabet, @codes)
@@ -142,7 +142,7 @@ fn CodeSet.fill(edit self, rules: Rules, count: Size, search: Search, random_tri
     proof no_new_code_has_a_gap(rules)
     if refusals > search.max_refusals { return :gave_up }
     candidate = if refusals < tries {
-      candidates.draw(rules, edit rng)
+      drawing.draw(rules, edit rng)
     } else {
       sweep.next(rules, @index) else return :no_room
     }

@@ -11,8 +11,8 @@ part audit, extension, reading, proofs/extension
 
 import random
 import ./core/alignment
-import ./core/candidates
 import ./core/casing { Letters }
+import ./core/drawing
 import ./core/edits as lemmas { edits, edits_to_start, separation, symbols }
 import ./core/gaps { kept }
 import ./core/index { Hit, Index }
@@ -20,6 +20,7 @@ import ./core/order { place, word_count }
 import ./core/quotas
 import ./core/rules as code_rules
 import ./core/slips { Table }
+import ./core/sweeping { Sweep }
 
 // Codes in the order that they were issued. A code's id is its position, and never changes.
 pub type CodeSet {

@@ -1,4 +1,4 @@
-part of candidates
+part of sweeping
 
 // A candidate is a whole word, or else all the words under it share its forbidden run, the quota
 // that it can't meet, or the code that crowds it out.

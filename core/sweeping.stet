@@ -1,46 +1,24 @@
-// Proposes new codes. Nothing here is trusted, since a set checks each candidate for itself.
+// Proposes the words in the alphabet's order. A set checks each candidate for itself, but it relies
+// on the claims here that no code was skipped. `no_room` rests on those, as does what `gave_up`
+// says about the first words.
 //
-// A candidate stops short where forbidden runs, or in a sweep a quota or the set's codes, leave it
-// no way on. It's still proposed, and refused, so that dead ends count against the caller's limit
-// like any other failed try.
+// A candidate stops short where a forbidden run, a quota or one of the set's codes rules its start
+// out. It's still proposed, and refused, so that the start counts against the caller's limit.
 
 // labels.stet asks this too, but `stet add` only rules out this file's guards if it's said here.
 must not panic
 
-part proofs/candidates
+part proofs/sweeping
 
-import random
 import ./edits as lemmas { edits_to_start, separation, symbols }
 import ./index { Index }
-import ./mending
 import ./order { is_start, place, word_count, words_before, words_through }
 import ./quotas
-import ./rules as code_rules { Rules, ends_in_run, is_well_spelled }
+import ./rules { Rules, ends_in_run, is_well_spelled }
 import ./runs
 import ./texts { encoded }
 
-// Under quotas, this mends a word whose symbols are all picked evenly. Otherwise it picks each
-// symbol evenly from those that don't complete a forbidden run.
-pub fn draw(rules: Rules, edit rng: random.Rng) -> Text {
-  if not rules.quotas.is_empty() {
-    even = List.filled_by(rules.length, _ => rules.alphabet[rng.below(rules.alphabet.size)])
-    return Text.from_chars(mending.mend(rules, even, edit rng))
-  }
-
-  var word = List<Char>()
-  for at in 0..rules.length {
-    word.push(rules.alphabet[rng.below(rules.alphabet.size)])
-    if not ends_in_run(rules, word) { continue }
-
-    allowed = code_rules.allowed_at(rules, word, at)
-    word[at] = rng.choice(allowed) else return Text.from_chars(word[..at])
-  }
-
-  Text.from_chars(word)
-}
-
-// Goes through every word in the alphabet's order. If a start has a forbidden run, can't meet a
-// quota, or is crowded out by a code, it stands for all the words that have it.
+// A pass through every word, in which a start that's ruled out stands for all that have it.
 pub type Sweep {
   // The start of the next word, as positions in the alphabet. It's empty at the end.
   picks: List<Size>,
