@@ -57,9 +57,9 @@ pub type Cause =
 // Adds `count` new codes after those that the set has, or as many as it can find. It adds none
 // while the set has a code in the wrong case.
 //
-// Random codes are quick to find, and don't all start alike. If those fall short, it tries again in
-// the alphabet's order, which packs about a third more into a small space, and keeps the larger
-// set.
+// Random codes are quick to find, and don't all start alike. So it draws those first, and then
+// sweeps for any room that they left. If that falls short, it starts again with the sweep alone,
+// which packs about a third more into a small space, and keeps the larger set.
 pub fn CodeSet.extend(
   edit self,
   rules: Rules,
@@ -78,11 +78,16 @@ pub fn CodeSet.extend(
   // No code is added beside one that's in the wrong case.
   claim @codes == old @codes or casing.are_right(rules.alphabet, @codes)
 
+  if count == 0 { return :complete([]) }
+  if @obstacle(rules) is some(why) { return :shortfall([], missing: count, cause: why) }
+
   before = copy self
-  var cause = @fill(rules, count, search, random_tries: random_share(rules, search.max_refusals))
+  goal = @codes.size + count
+  refusals = @add_at_random(rules, goal, search)
+  var cause = @add_in_order(rules, goal, search, refused: refusals)
   if cause is not none {
     var packed = copy before
-    packed_cause = packed.fill(rules, count, search, random_tries: 0)
+    packed_cause = packed.add_in_order(rules, goal, search, refused: 0)
 
     // The second attempt sweeps further, so it may show that the same codes leave no room.
     if packed.codes.size > @codes.size or packed.codes == @codes and packed_cause == :no_room {
@@ -97,17 +102,13 @@ pub fn CodeSet.extend(
   }
 }
 
-// Draws random candidates until at most `random_tries` of them have been refused. A sweep then
-// finds the gaps that are left, or shows that there are none.
-fn CodeSet.fill(edit self, rules: Rules, count: Size, search: Search, random_tries: Int) -> Cause? {
-  proved require 0 <= random_tries <= min(word_count(rules), search.max_refusals / 2 + 1)
-  claim is_extension(rules, old @codes, @codes)
-  claim if result is some(why) { is_true_cause(why, rules, @codes, search) }
-  claim @codes == old @codes or casing.are_right(rules.alphabet, @codes)
-  claim @codes.size <= old @codes.size + count
-  claim (result is none) == (@codes.size == old @codes.size + count)
+// Returns why no code could be added, if that's plain without a search.
+fn CodeSet.obstacle(self, rules: Rules) -> Cause? {
+  claim match result {
+    some(why) => every search: Search { is_true_cause(why, rules, @codes, search) }
+    none => is_worth_a_search(rules, @codes)
+  }
 
-  if count == 0 { return none }
   if @letters.first_wrong(rules.alphabet) is some(id) { return :wrong_case(id) }
 
   // No code is farther from another than the shorter one's length.
@@ -122,58 +123,81 @@ fn CodeSet.fill(edit self, rules: Rules, count: Size, search: Search, random_tri
     }
   }
 
-  // With one stream for a seed, a second call would begin by proposing the first one's codes.
-  var rng = random.stream(search.seed, @codes.size), sweep = Sweep.new()
-  var missing = count, refusals = 0
-  var tries = random_tries, scout = Sweep.new()
-  while missing > 0 {
-    invariant @codes.size + missing == old @codes.size + count
-    invariant casing.are_right(rules.alphabet, @codes)
+  none
+}
 
-    // Past the random tries, each refusal is a word that the sweep has passed.
-    invariant refusals <= tries + sweep.passed(rules)
+// Adds random codes until the set has `goal` codes in all, or their allowance is spent. It returns
+// how many candidates were refused.
+fn CodeSet.add_at_random(edit self, rules: Rules, goal: Int, search: Search) -> Size {
+  proved require @codes.size <= goal and is_worth_a_search(rules, @codes)
+  claim @codes.size <= goal and is_worth_a_search(rules, @codes)
+  claim is_extension(rules, old @codes, @codes)
+  claim result <= min(word_count(rules), search.max_refusals / 2 + 1)
+
+  // With one stream for a seed, a second call would begin by proposing the first one's codes.
+  var rng = random.stream(search.seed, @codes.size)
+  var allowance = Allowance.new(rules, search.max_refusals), refusals: Size = 0
+  while @codes.size < goal and allowance.left > 0 {
+    invariant @codes.size <= goal and is_worth_a_search(rules, @codes)
+    invariant refusals + allowance.left <= min(word_count(rules), search.max_refusals / 2 + 1)
+    decreases goal - @codes.size + allowance.left
+
+    proof no_new_code_has_a_gap(rules)
+    @add(rules, drawing.draw(rules, edit rng)) catch _ {
+      refusals += 1
+      allowance.spend(rules)
+    }
+  }
+
+  refusals
+}
+
+// Adds codes in the alphabet's order until the set has `goal` codes in all, or returns why it
+// couldn't. The attempt has already had `refused` candidates refused.
+fn CodeSet.add_in_order(
+  edit self,
+  rules: Rules,
+  goal: Int,
+  search: Search,
+  refused: Size,
+) -> Cause? {
+  proved require @codes.size <= goal and is_worth_a_search(rules, @codes)
+  proved require refused <= min(word_count(rules), search.max_refusals / 2 + 1)
+  claim is_extension(rules, old @codes, @codes) and casing.are_right(rules.alphabet, @codes)
+  claim if result is some(why) { is_true_cause(why, rules, @codes, search) }
+  claim @codes.size <= goal and (result is none) == (@codes.size == goal)
+
+  var sweep = Sweep.new(), refusals: Int = refused
+  while @codes.size < goal {
+    invariant @codes.size <= goal and is_worth_a_search(rules, @codes)
+
+    // Each refusal here is a word that the sweep has passed.
+    invariant refusals <= refused + sweep.passed(rules)
 
     // More codes only leave less room, so a word that couldn't join once never can.
     invariant is_full_up_to(rules, @codes, sweep.passed(rules))
-    decreases missing + search.max_refusals + 1 - refusals
+    decreases goal - @codes.size + search.max_refusals + 1 - refusals
 
     spec earlier = @codes
     proof every_code_has_a_place(rules)
     proof no_new_code_has_a_gap(rules)
     if refusals > search.max_refusals { return :gave_up }
-    candidate = if refusals < tries {
-      drawing.draw(rules, edit rng)
-    } else {
-      sweep.next(rules, @index) else return :no_room
-    }
-
+    candidate = sweep.next(rules, @index) else return :no_room
     @add(rules, candidate) catch _ {
       refusals += 1
-
-      // Quotas can leave far fewer words than `random_share` counts on. A scout goes through those
-      // that are left, so that the random tries end after about a quarter as many refusals.
-      if refusals < tries and not rules.quotas.is_empty() and scout.ends_within(rules, steps: 4) {
-        tries = refusals
-      }
-
       continue
     }
 
     proof a_code_cant_join_twice(rules, earlier, candidate)
-    missing -= 1
   }
 
   none
 }
 
-// Returns how many refusals to spend on random candidates. If there are few enough words, that
-// leaves the sweep enough to finish.
-fn random_share(rules: Rules, max_refusals: Size) -> Int {
-  claim 0 <= result <= min(word_count(rules), max_refusals / 2 + 1)
-
-  half = max_refusals / 2 + 1
-  words = rules.alphabet.size.checked_pow(rules.length) else return half
-  min(words.ceil_div(4), half)
+// No code is in the wrong case, or too short for any word to be far enough from it.
+spec fn is_worth_a_search(rules: Rules, codes: [Text]) -> Bool {
+  casing.are_right(rules.alphabet, codes)
+    and every code in codes { kept(code).size >= rules.distance }
 }
 
 // The code meets every rule, and keeps its distance from all the others.

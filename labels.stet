@@ -11,6 +11,7 @@ part audit, extension, reading, proofs/extension
 
 import random
 import ./core/alignment
+import ./core/allowance { Allowance }
 import ./core/casing { Letters }
 import ./core/drawing
 import ./core/edits as lemmas { edits, edits_to_start, separation, symbols }
