@@ -1,5 +1,7 @@
 // Draws under quotas are tested in mending.tests.
 
+import ../test/pickups
+
 test "a draw steers round forbidden runs" (seed: Int) {
   var rng = random.new(seed)
   candidate = draw(Rules.new("aé", 60, 1, ["aa", "éé"]), edit rng)
@@ -8,7 +10,7 @@ test "a draw steers round forbidden runs" (seed: Int) {
 
 // Each count should be near 200. With a forbidden symbol, some picks are made a second time.
 test "draws use every symbol that's allowed about as often" {
-  (alphabet, forbidden) = each(("aé", "?"), ("aé€", "é"), ("23456789ABCDEFGHJKMNPQRSTVWXYZ", "2"))
+  (alphabet, forbidden) = each(("aé", "?"), ("aé€", "é"), (pickups.alphabet[..], "2"))
   rules = Rules.new(alphabet, 4, 1, [forbidden])
   allowed = rules.alphabet.filter(symbol => "{symbol}" != forbidden)
   var rng = random.new(1)

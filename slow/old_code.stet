@@ -2,10 +2,11 @@
 // nearly two minutes, so test/grouped_codes.stet has smaller ones.
 
 import labels { CodeSet, Rules }
+import ../test/pickups
 
 fn main() {
   var generated = CodeSet.new()
-  rules = Rules.new("23456789ABCDEFGHJKMNPQRSTVWXYZ", length: 25, distance: 11)
+  rules = Rules.new(pickups.alphabet, length: 25, distance: 11)
   :complete(added) = generated.extend(rules, 10_000) else panic("10,000 codes fit")
   set = CodeSet.new(["OLD00-00000-00000-00000-00001"] + added)
   start = Clock.monotonic()

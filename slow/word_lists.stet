@@ -1,19 +1,12 @@
 // Times the default search with 1,000 forbidden words that no code could contain, and without them.
 
-import labels { CodeSet, Quota, Rules, Stretch }
+import labels { CodeSet, Quota, Rules }
+import ../test/pickups
 import ../test/words
 
-const digits = "23456789"
-const letters = "ABCDEFGHJKMNPQRSTVWXYZ"
-
 fn main() {
-  shape = [
-    Quota { group: letters, least: 2, most: 2, stretch: Stretch { first: 0, last: 1 } },
-    Quota { group: digits, least: 6, most: 6, stretch: Stretch { first: 2, last: 7 } },
-  ]
-
   compare("0123456789", [], count: 250)
-  compare(digits + letters, shape, count: 300)
+  compare(pickups.alphabet, pickups.shape(), count: 300)
 }
 
 fn compare(alphabet: Str, quotas: [Quota], count: Size) {

@@ -2,16 +2,16 @@
 
 import labels { CodeSet, Rules }
 import random
+import ./pickups
 
 const dna = "ACGT"
-const spoken = "23456789ABCDEFGHJKMNPQRSTVWXYZ"
 const reads = 10_000
 
 fn main() {
   exercise(dna, length: 8, distance: 3, count: 300)
   exercise(dna, length: 12, distance: 3, count: 5000)
   exercise(dna, length: 24, distance: 9, count: 384)
-  exercise(spoken, length: 6, distance: 3, count: 10_000)
+  exercise(pickups.alphabet, length: 6, distance: 3, count: 10_000)
   read_long_sequence()
   read_grouped_codes()
   read_long_gaps()
@@ -65,7 +65,7 @@ fn read_long_sequence() {
 // One issued code has a hyphen of its own, which mustn't stop the others from being grouped.
 fn read_grouped_codes() {
   var set = CodeSet.new(["OLD-0001"])
-  outcome = set.extend(Rules.new(spoken, length: 8, distance: 3), 2000)
+  outcome = set.extend(Rules.new(pickups.alphabet, length: 8, distance: 3), 2000)
   :complete(added) = outcome else panic("there should be room")
   timed(
     "2000 codes in three groups",

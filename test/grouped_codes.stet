@@ -1,11 +1,9 @@
 // Reads sets of a realistic size in which some codes were issued with hyphens.
 
-import labels { CodeSet, Quota, Rules, Stretch }
+import labels { CodeSet, Rules }
 import random
+import ./pickups
 import ./timing
-
-const digits = "23456789"
-const letters = "ABCDEFGHJKMNPQRSTVWXYZ"
 
 fn main() {
   gaps_in_issued_codes_dont_slow_reading(length: 25, distance: 11)
@@ -17,7 +15,7 @@ fn main() {
 // A read should do the same work whether one code was issued with gaps, or all, or none.
 fn gaps_in_issued_codes_dont_slow_reading(length: Size, distance: Size) {
   var plain = CodeSet.new(), rng = random.new(length)
-  rules = Rules.new(digits + letters, length, distance)
+  rules = Rules.new(pickups.alphabet, length, distance)
   :complete(codes) = plain.extend(rules, 500) else panic("500 codes fit")
   sequences = codes.flat_map(code => ["{code} box 2", with_gaps(code, edit rng)])
   for count in [1, codes.size] {
@@ -47,12 +45,7 @@ fn read_all(set: CodeSet, sequences: [Text]) {
 }
 
 fn grouped_and_plain_codes_are_found_as_themselves() {
-  shape = [
-    Quota { group: letters, least: 2, most: 2, stretch: Stretch { first: 0, last: 1 } },
-    Quota { group: digits, least: 6, most: 6, stretch: Stretch { first: 2, last: 7 } },
-  ]
-
-  rules = Rules.new(digits + letters, length: 8, distance: 3, quotas: shape)
+  rules = pickups.shaped_rules(distance: 3)
   var plain = CodeSet.new()
   :complete(first) = plain.extend(rules, 2000) else panic("2,000 codes fit")
   var set = CodeSet.new(first.map(code => grouped(code, "-")))
@@ -75,7 +68,7 @@ fn grouped(code: Str, gap: Str) -> Text { "{code[..2]}{gap}{code[2..5]}{gap}{cod
 fn with_any_one_digit(code: Str) -> List<Text> {
   var typed = List<Text>()
   for at in 2..8 {
-    for digit in digits.chars { typed.push("{code[..at]}{digit}{code[at + 1..]}") }
+    for digit in pickups.digits.chars { typed.push("{code[..at]}{digit}{code[at + 1..]}") }
   }
 
   typed

@@ -1,10 +1,8 @@
 // Checks how far the default search gets under quotas, and that it takes under 10 seconds.
 
-import labels { CodeSet, Extension, Quota, Rules, Search, Stretch }
+import labels { CodeSet, Extension, Quota, Rules, Search }
+import ./pickups { letters }
 import ./words
-
-const digits = "23456789"
-const letters = "ABCDEFGHJKMNPQRSTVWXYZ"
 
 fn main() {
   tags_that_are_half_g_or_c()
@@ -34,12 +32,7 @@ fn tags_that_are_almost_all_a() {
 }
 
 fn pickup_codes_with_a_shape() {
-  shape = [
-    Quota { group: letters, least: 2, most: 2, stretch: Stretch { first: 0, last: 1 } },
-    Quota { group: digits, least: 6, most: 6, stretch: Stretch { first: 2, last: 7 } },
-  ]
-
-  for codes in pickup_codes(shape) {
+  for codes in pickup_codes(pickups.shape()) {
     if not codes.all(code => shape_of(code) == "LLDDDDDD") { panic("a code has the wrong shape") }
     for letter in letters.bytes {
       count = codes.count(code => code[0] == letter)
@@ -71,7 +64,7 @@ fn pickup_codes_with_no_letters_side_by_side(seed: Int) {
 // Returns how many of 2,000 codes have a letter in each position.
 fn letters_by_position(count: Size, seed: Int) -> List<Size> {
   exactly = Quota { group: letters, least: count, most: count }
-  rules = Rules.new(digits + letters, length: 8, distance: 3, words.all_of(letters, 2), [exactly])
+  rules = Rules.new(pickups.alphabet, length: 8, distance: 3, words.all_of(letters, 2), [exactly])
   :complete(codes) = extended(rules, 2000, Search { seed }) else panic("2,000 codes fit")
   List.filled_by(8, at => codes.count(code => letters.has(code[at])))
 }
@@ -82,7 +75,7 @@ fn shape_of(code: Str) -> Text {
 
 // Returns 2,000 codes for each of two seeds.
 fn pickup_codes(quotas: [Quota]) -> List<List<Text>> {
-  rules = Rules.new(digits + letters, length: 8, distance: 3, quotas: quotas)
+  rules = Rules.new(pickups.alphabet, length: 8, distance: 3, quotas: quotas)
   :complete(first) = extended(rules, 2000, Search { seed: 0 }) else panic("2,000 codes fit")
   :complete(second) = extended(rules, 2000, Search { seed: 1 }) else panic("2,000 codes fit")
   if first.sorted() == second.sorted() { panic("both seeds gave the same codes") }

@@ -1,33 +1,26 @@
 // Issues codes that have spaces and hyphens of their own.
 
-import labels { CodeSet, EmptyCode, Match, Misfit, Pair, Quota, Reading, Rules, Search, Stretch }
+import labels { CodeSet, EmptyCode, Match, Misfit, Pair, Reading, Rules, Search }
 import random
+import ../test/pickups
 import ./checks { described }
 import ./model { Codes, Word, spelled }
 
-fn pickup_rules() -> Rules {
-  (digits, letters) = ("23456789", "ABCDEFGHJKMNPQRSTVWXYZ")
-  shape = [
-    Quota { group: letters, least: 2, most: 2, stretch: Stretch { first: 0, last: 1 } },
-    Quota { group: digits, least: 6, most: 6, stretch: Stretch { first: 2, last: 7 } },
-  ]
-
-  Rules.new(digits + letters, length: 8, distance: 3, quotas: shape)
-}
-
 test "a new code keeps its distance from an issued one, less its gaps" {
   var set = CodeSet.new(["GE-476-945"])
-  expect set.add(pickup_rules(), "GE476245") fails :too_close(id: 0, distance: 1)
-  set.add(pickup_rules(), "GE476238")
+  rules = pickups.shaped_rules(distance: 3)
+  expect set.add(rules, "GE476245") fails :too_close(id: 0, distance: 1)
+  set.add(rules, "GE476238")
   expect set.radius() == 1
   expect described(set, "GE-476-238") == "found 1 [] 10 []"
 }
 
 test "the rules are about a code as it's written" {
   var set = CodeSet.new(["GE-476-945"])
-  expect set.add(pickup_rules(), "GE-476-238") fails :wrong_length(10)
-  expect set.add(pickup_rules(), "GE-47623") fails :unknown_symbol('-')
-  expect set.misfits(pickup_rules()) == [Misfit { id: 0, reason: :wrong_length(10) }]
+  rules = pickups.shaped_rules(distance: 3)
+  expect set.add(rules, "GE-476-238") fails :wrong_length(10)
+  expect set.add(rules, "GE-47623") fails :unknown_symbol('-')
+  expect set.misfits(rules) == [Misfit { id: 0, reason: :wrong_length(10) }]
 }
 
 test "a code that has gaps can be in the wrong case, and still reads" {

@@ -2,15 +2,16 @@
 
 import labels { CodeSet, Rules, Search }
 import random
+import ../test/pickups
 import ./checks { expect_model_audit, expect_model_reading }
 import ./model
 
-table Shape | alphabet: Str            | length: Size | radius: Size | count: Size {
-  binary    | "01"                     | 16           | 2            | 8
-  dna       | "ACGT"                   | 10           | 2            | 24
-  long_dna  | "ACGT"                   | 18           | 4            | 8
-  multibyte | "aé€😀ß"                 | 12           | 3            | 12
-  letters   | "ABCDEFGHJKMNPQRSTVWXYZ" | 13           | 5            | 8
+table Shape | alphabet: Str   | length: Size | radius: Size | count: Size {
+  binary    | "01"            | 16           | 2            | 8
+  dna       | "ACGT"          | 10           | 2            | 24
+  long_dna  | "ACGT"          | 18           | 4            | 8
+  multibyte | "aé€😀ß"        | 12           | 3            | 12
+  letters   | pickups.letters | 13           | 5            | 8
 }
 
 // Half of the codes are longer than the rest. The set is loaded again, as a saved one would be.
