@@ -2,6 +2,7 @@
 
 import labels { CodeSet, Quota, Rules }
 import ../test/pickups
+import ../test/timing
 import ../test/words
 
 fn main() {
@@ -20,7 +21,7 @@ fn compare(alphabet: Str, quotas: [Quota], count: Size) {
 
 fn generated(rules: Rules, count: Size) -> (List<Text>, Duration) {
   var set = CodeSet.new()
-  start = Clock.monotonic()
-  :complete(codes) = set.extend(rules, count) else panic("the codes fit")
-  (codes, Clock.monotonic() - start)
+  (outcome, time) = timing.timed(() => set.extend(rules, count))
+  :complete(codes) = outcome else panic("the codes fit")
+  (codes, time)
 }

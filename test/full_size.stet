@@ -3,6 +3,7 @@
 import labels { CodeSet, Rules }
 import random
 import ./pickups
+import ./timing
 
 const dna = "ACGT"
 const reads = 10_000
@@ -20,23 +21,23 @@ fn main() {
 fn exercise(alphabet: Str, length: Size, distance: Size, count: Size) {
   Console.print("{count} codes of {length} from {alphabet}, at distance {distance}")
   var set = CodeSet.new()
-  timed("build", () => {
+  print_time("build", () => {
     outcome = set.extend(Rules.new(alphabet, length, distance), count)
     if outcome is not :complete(_) { panic("there should be room") }
   })
 
-  timed("reload", () => {
+  print_time("reload", () => {
     if CodeSet.new(set.codes).radius() != set.radius() { panic("the radius changed") }
   })
 
-  timed("audit", () => {
+  print_time("audit", () => {
     if set.closest_pairs()[0].distance < distance { panic("two codes are too close") }
   })
 
   radius = set.radius() else panic("the set has no radius")
   symbols = alphabet.char_list()
   var rng = random.new(1)
-  timed(
+  print_time(
     "{reads} damaged reads",
     () => for _ in 0..reads {
       id = rng.below(count)
@@ -50,7 +51,7 @@ fn exercise(alphabet: Str, length: Size, distance: Size, count: Size) {
 fn read_long_sequence() {
   set = CodeSet.new(["ACGTACGT", "TTGACCAG"])
   sequence = "ACGTACGTTTGCCAG".repeat(100_000)
-  timed("200000 codes in one sequence", () => {
+  print_time("200000 codes in one sequence", () => {
     var at = 0, count = 0
     while at < sequence.size {
       :found(tag) = set.read(sequence[at..]) else panic("misread at {at}")
@@ -67,7 +68,7 @@ fn read_grouped_codes() {
   var set = CodeSet.new(["OLD-0001"])
   outcome = set.extend(Rules.new(pickups.alphabet, length: 8, distance: 3), 2000)
   :complete(added) = outcome else panic("there should be room")
-  timed(
+  print_time(
     "2000 codes in three groups",
     () => for code in added {
       sequence = "{code[..2]}-{code[2..5]} {code[5..]}"
@@ -84,7 +85,7 @@ fn read_long_gaps() {
   set = CodeSet.new(["GE476245", "GE476938", "CF892857"])
   gap = " -".repeat(5_000_000)
   sequence = "{gap}C{gap}xxxxxxx{gap}"
-  timed("a badly damaged code among 30 million gaps", () => {
+  print_time("a badly damaged code among 30 million gaps", () => {
     :beyond_radius(tag) = set.read(sequence) else panic("only one code has a C")
     if tag.id != 2 or tag.repairs.size != 7 or tag.remainder_start != 20_000_008 {
       panic("got {tag}")
@@ -106,8 +107,6 @@ fn damaged(code: Str, symbols: [Char], slips: Size, edit rng: random.Rng) -> Tex
   Text.from_chars(word)
 }
 
-fn timed<E>(step: Str, work: fn() fails E) fails E {
-  start = Clock.monotonic()
-  work()
-  Console.print("  {step}: {(Clock.monotonic() - start).ms()} ms")
+fn print_time<E>(step: Str, work: fn() fails E) fails E {
+  Console.print("  {step}: {timing.time_of(work).ms()} ms")
 }

@@ -2,6 +2,7 @@
 
 import labels { CodeSet, Extension, Quota, Rules, Search }
 import ./pickups { letters }
+import ./timing
 import ./words
 
 fn main() {
@@ -84,9 +85,7 @@ fn pickup_codes(quotas: [Quota]) -> List<List<Text>> {
 
 fn extended(rules: Rules, count: Size, search: Search = Search {}) -> Extension {
   var set = CodeSet.new()
-  start = Clock.monotonic()
-  outcome = set.extend(rules, count, search)
-  time = Clock.monotonic() - start
+  (outcome, time) = timing.timed(() => set.extend(rules, count, search))
   Console.print("{set.codes.size} of {count} codes of {rules.length}: {time.ms()} ms")
   if time > 10s { panic("the search took {time}") }
   outcome
