@@ -1,11 +1,8 @@
 // Mends the words that `draw` starts from, which is the only way that a search calls `mend`.
 
+import ../tests/helpers { quota, stretch }
 import ../tests/model
 import ./drawing { draw }
-
-fn quota(group: Str, least: Int, most: Int, stretch: Stretch? = none) -> Quota {
-  Quota { group, least, most, stretch }
-}
 
 // Returns those of 2,000 draws that meet the rules.
 fn good_draws(rules: Rules) -> List<Text> {
@@ -50,7 +47,7 @@ test "draws favor neither end, so mirroring the rules mirrors their spread" {
   mirrored_runs = runs.map(run => Text.from_chars(run.char_list().reversed()))
   mirrored = wanted.map(each_quota => Quota {
     ..each_quota,
-    stretch: each_quota.stretch.map(part => Stretch { first: 5 - part.last, last: 5 - part.first }),
+    stretch: each_quota.stretch.map(part => stretch(5 - part.last, 5 - part.first)),
   })
 
   expect_alike(spread(runs, wanted), spread(mirrored_runs, mirrored).reversed())
@@ -97,7 +94,7 @@ test "draws meet a quota though the runs hold each symbol in place" {
 
 // Moving an "a" to the end breaks two quotas before it mends one.
 test "most draws meet quotas that pull against each other" {
-  at_end = quota("a", 4, 4, Stretch { first: 8, last: 11 })
+  at_end = quota("a", 4, 4, stretch(8, 11))
   expect good_draws(Rules.new("abc", 12, 1, [], [quota("a", 4, 4), quota("bc", 8, 8), at_end])).size
     >= 1800
 }

@@ -1,3 +1,4 @@
+import ../tests/helpers { quota, stretch }
 import ../tests/model { Codes, spelled }
 
 fn swept(rules: Rules, codes: [Text] = []) -> List<Text> {
@@ -13,17 +14,10 @@ expect swept(Rules.new("ab", 3, 3), ["aaa"]) == ["a", "ba", "bba", "bbb"]
 expect swept(Rules.new("ab", 3, 1), ["ab"]) == ["aaa", "aab", "ab", "baa", "bab", "bba", "bbb"]
 
 test "a sweep stops at a start that has too many from a group, or too few positions left" {
-  expect swept(Rules.new("ab", 4, 1, [], [quotas.Quota { group: "a", least: 1, most: 1 }]))
+  expect swept(Rules.new("ab", 4, 1, [], [quota("a", 1, 1)]))
     == ["aa", "aba", "abba", "abbb", "baa", "baba", "babb", "bbaa", "bbab", "bbba", "bbbb"]
 
-  middle = quotas.Quota {
-    group: "b",
-    least: 2,
-    most: 2,
-    stretch: quotas.Stretch { first: 1, last: 2 },
-  }
-
-  expect swept(Rules.new("ab", 4, 1, [], [middle]))
+  expect swept(Rules.new("ab", 4, 1, [], [quota("b", 2, 2, stretch(1, 2))]))
     == ["aa", "aba", "abba", "abbb", "ba", "bba", "bbba", "bbbb"]
 }
 

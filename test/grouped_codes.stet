@@ -4,6 +4,7 @@ import labels { CodeSet, Rules }
 import random
 import ./pickups
 import ./timing
+import ./words { with_gaps }
 
 fn main() {
   gaps_in_issued_codes_dont_slow_reading(length: 25, distance: 11)
@@ -17,23 +18,15 @@ fn gaps_in_issued_codes_dont_slow_reading(length: Size, distance: Size) {
   var plain = CodeSet.new(), rng = random.new(length)
   rules = Rules.new(pickups.alphabet, length, distance)
   :complete(codes) = plain.extend(rules, 500) else panic("500 codes fit")
-  sequences = codes.flat_map(code => ["{code} box 2", with_gaps(code, edit rng)])
+  sequences = codes.flat_map(code => ["{code} box 2", with_gaps(code, rng.between(1, 4), edit rng)])
   for count in [1, codes.size] {
-    set = CodeSet.new(codes[..count].map(code => with_gaps(code, edit rng)) + codes[count..])
+    gapped = codes[..count].map(code => with_gaps(code, rng.between(1, 4), edit rng))
+    set = CodeSet.new(gapped + codes[count..])
     (usual, time) =
       timing.best_times(() => read_all(plain, sequences), () => read_all(set, sequences))
     Console.print("{count} codes of {length} with gaps: {time}, against {usual}")
     if time > usual * 2 { panic("gaps in the codes more than doubled the time") }
   }
-}
-
-fn with_gaps(code: Str, edit rng: random.Rng) -> Text {
-  var text: Text = code
-  for _ in 0..rng.between(1, 4) {
-    text.insert(rng.below(text.size + 1), if rng.chance(0.5) { "-" } else { " " })
-  }
-
-  text
 }
 
 fn read_all(set: CodeSet, sequences: [Text]) {

@@ -1,4 +1,4 @@
-// Makes lists of words to forbid, for the scripts in this folder and in slow/.
+// Makes words to forbid, issue or type, for the tests and the scripts.
 
 import random
 
@@ -20,4 +20,14 @@ pub fn drawn_from(alphabet: Str, count: Size, shortest: Size, longest: Size) -> 
   }
 
   words
+}
+
+// Puts this many gaps anywhere in the code, or at its ends.
+pub fn with_gaps(code: Str, count: Size, edit rng: random.Rng) -> Text {
+  var word = code.char_list()
+  for _ in 0..count {
+    word.insert(rng.below(word.size + 1), if rng.chance(0.5) { '-' } else { ' ' })
+  }
+
+  Text.from_chars(word)
 }

@@ -1,10 +1,6 @@
 import labels { CodeSet, InvalidRules, Refusal, Rules }
+import ./helpers { complaint, rules_for }
 import ./model { Codes, Constraints, spelled }
-
-fn complaint(alphabet: Str, length: Int, distance: Int, forbidden: List<Text>) -> Text {
-  _ = Rules.new(alphabet, length, distance, forbidden) catch e { return "{e}" }
-  "fine"
-}
 
 test complaint {
   "AC", 4, 4, ["xyz"]   => "fine"
@@ -67,7 +63,7 @@ type Small = Int where 1 <= it <= 3
 
 test "a candidate is added exactly when the model allows it" (issued: Codes, distance: Small) {
   wanted = Constraints { alphabet: "aé", length: 4, distance, forbidden: ["éaé"] }
-  rules = Rules.new(wanted.alphabet, wanted.length, wanted.distance, wanted.forbidden)
+  rules = rules_for(wanted)
   var codes = issued.first_items(2).map(spelled), set = CodeSet.new(codes)
   for candidate in issued.map(spelled) + model.all_words("aéb", 4) {
     if wanted.allow(candidate, codes) {

@@ -1,5 +1,6 @@
 import labels { Cause, CodeSet, Rules, Search }
 import random
+import ./helpers { rules_for }
 import ./model { Codes, Constraints, spelled }
 
 fn dna(length: Size) -> Rules { Rules.new("ACGT", length, 3, labels.repeats("ACGT", 3)) }
@@ -104,8 +105,7 @@ fn checked_extension(
   search: Search,
 ) -> (List<Text>, Cause?) {
   var codes = copy issued, set = CodeSet.new(issued)
-  rules =
-    Rules.new(wanted.alphabet, wanted.length, wanted.distance, wanted.forbidden, wanted.quotas)
+  rules = rules_for(wanted)
   outcome: (List<Text>, Size, Cause?) = match set.extend(rules, count, search) {
     :complete(added) => (added, 0, none)
     :shortfall(added, missing, cause) => (added, missing, some(cause))
@@ -190,8 +190,7 @@ test "any alphabet and length give as many codes as packing in order would" (
 test "asking for more codes never gives fewer" (space: Space, seed: Int) {
   var rng = random.new(seed), most = 0
   (issued, wanted) = crowded(space, edit rng)
-  rules =
-    Rules.new(wanted.alphabet, wanted.length, wanted.distance, wanted.forbidden, wanted.quotas)
+  rules = rules_for(wanted)
   for count in 1..=30 {
     var set = CodeSet.new(issued)
     _ = set.extend(rules, count, Search { seed })

@@ -3,7 +3,9 @@
 import labels { CodeSet, EmptyCode, Match, Misfit, Pair, Reading, Rules, Search }
 import random
 import ../test/pickups
+import ../test/words { with_gaps }
 import ./checks { described }
+import ./helpers { complaint }
 import ./model { Codes, Word, spelled }
 
 test "a new code keeps its distance from an issued one, less its gaps" {
@@ -92,26 +94,11 @@ test "a code of nothing but gaps is refused" {
   expect CodeSet.new(["AB", "- -"]) fails EmptyCode { id: 1 }
 }
 
-fn complaint(alphabet: Str, length: Int, distance: Int) -> Text {
-  _ = Rules.new(alphabet, length, distance) catch e { return "{e}" }
-  "fine"
-}
-
 test complaint {
-  "AA- ", 8, 0  => "the alphabet has the gap '-'"
-  "A -", 0, 1   => "the alphabet has the gap ' '"
-  "AB-", 8, 3   => "the alphabet has the gap '-'"
-  "A_–\t", 8, 3 => "fine"
-}
-
-// Puts up to four gaps anywhere in the code, or at its ends.
-fn regrouped(code: Str, edit rng: random.Rng) -> Text {
-  var word = code.char_list()
-  for _ in 0..rng.below(5) {
-    word.insert(rng.below(word.size + 1), if rng.chance(0.5) { '-' } else { ' ' })
-  }
-
-  Text.from_chars(word)
+  "AA- ", 8, 0, []  => "the alphabet has the gap '-'"
+  "A -", 0, 1, []   => "the alphabet has the gap ' '"
+  "AB-", 8, 3, []   => "the alphabet has the gap '-'"
+  "A_–\t", 8, 3, [] => "fine"
 }
 
 fn with_plain_code(reading: Reading) -> Reading {
@@ -129,12 +116,12 @@ test "grouping the issued codes changes no reading, audit or extension" (
   seed: Int,
 ) {
   var rng = random.new(seed), plain = CodeSet.new(issued.first_items(each(2, 10)).map(spelled))
-  codes = plain.codes.map(code => regrouped(code, edit rng))
+  codes = plain.codes.map(code => with_gaps(code, rng.below(5), edit rng))
   var grouped = CodeSet.new(codes)
   expect grouped.radius() == plain.radius()
   expect grouped.pairs_within(7) == plain.pairs_within(7)
   for start in plain.codes + [""] {
-    sequence = regrouped(start + spelled(input), edit rng)
+    sequence = with_gaps(start + spelled(input), rng.below(5), edit rng)
     expect with_plain_code(grouped.read(sequence)) == plain.read(sequence)
   }
 

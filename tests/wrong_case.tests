@@ -1,22 +1,18 @@
 import labels { CodeSet, Rules }
 import random
+import ./helpers { complaint }
 import ./model
 
-fn complaint(alphabet: Str, forbidden: List<Text>) -> Text {
-  _ = Rules.new(alphabet, length: 8, distance: 3, forbidden) catch e { return "{e}" }
-  "fine"
-}
-
 test complaint {
-  "ACGT", ["AAA", "GGc", "ttt"] => "the forbidden run GGc has a letter in the wrong case"
-  "acgt", ["GGC"]               => "the forbidden run GGC has a letter in the wrong case"
-  "ACGT", ["NNa"]               => "the forbidden run NNa has a letter in the wrong case"
-  "ACGT", ["a-c"]               => "the forbidden run a-c has a letter in the wrong case"
-  "ACGT", ["UUU", "uuu"]        => "fine"
-  "aAbB", ["aa", "BB"]          => "fine"
-  "ÉÀ[@", ["éé", "\{`"]         => "fine"
-  "ACGT", ["ggc", ""]           => "a forbidden run is empty, which would forbid every code"
-  "ACGA", ["ggc"]               => "the alphabet has A twice"
+  "ACGT", 8, 3, ["AAA", "GGc", "ttt"] => "the forbidden run GGc has a letter in the wrong case"
+  "acgt", 8, 3, ["GGC"]               => "the forbidden run GGC has a letter in the wrong case"
+  "ACGT", 8, 3, ["NNa"]               => "the forbidden run NNa has a letter in the wrong case"
+  "ACGT", 8, 3, ["a-c"]               => "the forbidden run a-c has a letter in the wrong case"
+  "ACGT", 8, 3, ["UUU", "uuu"]        => "fine"
+  "aAbB", 8, 3, ["aa", "BB"]          => "fine"
+  "ÉÀ[@", 8, 3, ["éé", "\{`"]         => "fine"
+  "ACGT", 8, 3, ["ggc", ""]           => "a forbidden run is empty, which would forbid every code"
+  "ACGA", 8, 3, ["ggc"]               => "the alphabet has A twice"
 }
 
 const mixed: List<Text> = ["TTGACCAG", "acgtacgt", "ttttgggg"]
