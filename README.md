@@ -174,7 +174,7 @@ Most of these are compared with the plain model in tests/model.tests.
 - How many codes `extend` fits. In small spaces it's tested to find at least as many as packing in the alphabet's order does, and never fewer when it's asked for more. With a low `max_refusals`, it's tested to get as far as a search that spends one refusal on each start that's ruled out. In a large space, the proofs only cover the first words, and finding codes past those is tested in test/default_search.stet, in test/quotas.stet and at the sizes below.
 - That random codes vary with the seed and from one call to the next, and use the alphabet evenly. That the example of six digits ignores the seed, and that seven digits don't. And that a set which is saved and loaded goes on to generate the same ones.
 - That random codes can be found under tight quotas, and spread over what those allow without bunching a group at one end, with forbidden runs or without. They aren't exactly even.
-- That thousands of forbidden words at most double a search's time (test/runs.stet), and that gaps in the issued codes don't slow reading (test/grouped_codes.stet). slow/ has both at full size, and is only run by hand.
+- That thousands of forbidden words at most double a search's time (test/runs.stet), and that gaps in the issued codes don't slow reading (test/gaps_in_codes.stet). slow/ has both at full size, and is only run by hand.
 - That `misfits` names the same symbol or run as `add` does, when a code has several that are wrong.
 - The runs that `repeats` lists.
 - Which of its other reasons `Rules.new` gives for a refusal, the id in an `EmptyCode`, and the wording of every message.

@@ -1,5 +1,5 @@
 // Times clean reads among 10,000 long codes and one old code that has hyphens. Making the set takes
-// nearly two minutes, so test/grouped_codes.stet has smaller ones.
+// nearly two minutes, so test/gaps_in_codes.stet has smaller ones.
 
 import labels { CodeSet, Rules }
 import ../test/pickups

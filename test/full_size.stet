@@ -14,7 +14,6 @@ fn main() {
   exercise(dna, length: 24, distance: 9, count: 384)
   exercise(pickups.alphabet, length: 6, distance: 3, count: 10_000)
   read_long_sequence()
-  read_grouped_codes()
   read_long_gaps()
 }
 
@@ -61,23 +60,6 @@ fn read_long_sequence() {
 
     if count != 200_000 { panic("read {count} codes") }
   })
-}
-
-// One issued code has a hyphen of its own, which mustn't stop the others from being grouped.
-fn read_grouped_codes() {
-  var set = CodeSet.new(["OLD-0001"])
-  outcome = set.extend(Rules.new(pickups.alphabet, length: 8, distance: 3), 2000)
-  :complete(added) = outcome else panic("there should be room")
-  print_time(
-    "2000 codes in three groups",
-    () => for code in added {
-      sequence = "{code[..2]}-{code[2..5]} {code[5..]}"
-      :found(tag) = set.read(sequence) else panic("misread {sequence}")
-      if tag.code != code or not tag.repairs.is_empty() or tag.remainder_start != 10 {
-        panic("misread {sequence}")
-      }
-    },
-  )
 }
 
 // A sequence that's far from every code is searched the most times.

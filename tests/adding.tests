@@ -12,6 +12,10 @@ test complaint {
   "AC", 4, 0, []        => "the distance is 0, and not from 1 to the length"
   "AC", 4, 5, []        => "the distance is 5, and not from 1 to the length"
   "AC", 4, 3, ["A", ""] => "a forbidden run is empty, which would forbid every code"
+  "AA- ", 8, 0, []      => "the alphabet has the gap '-'"
+  "A -", 0, 1, []       => "the alphabet has the gap ' '"
+  "AB-", 8, 3, []       => "the alphabet has the gap '-'"
+  "A_–\t", 8, 3, []     => "fine"
 }
 
 expect labels.repeats("Aé", 3) == ["AAA", "ééé"]

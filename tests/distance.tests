@@ -2,14 +2,15 @@ import labels { distance }
 import ./model { Word, spelled }
 
 test distance {
-  "ACGT", "ACGT"     => 0
-  "ACGT", "AGGT"     => 1
-  "AAAA", "CCCC"     => 4
-  "AC", "ACGT"       => 0
-  "", "ACGT"         => 0
-  "äöü", "äoü"       => 1
-  "- -", "AB"        => 0
-  " C-AGG", "AG GT-" => 1
+  "ACGT", "ACGT"           => 0
+  "ACGT", "AGGT"           => 1
+  "AAAA", "CCCC"           => 4
+  "AC", "ACGT"             => 0
+  "", "ACGT"               => 0
+  "äöü", "äoü"             => 1
+  "GE476245", "GE-476-245" => 0
+  "- -", "AB"              => 0
+  " C-AGG", "AG GT-"       => 1
 }
 
 test "what follows a code can hide a slip" {

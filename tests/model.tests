@@ -16,6 +16,19 @@ pub type Codes = List<Code> where it.size <= 10
 
 pub fn spelled(word: [Symbol]) -> Text { Text.from_chars(word.map(symbol => symbol.char)) }
 
+// The same symbols, and both gaps.
+pub table Key | char: Char {
+  a           | 'a'
+  b           | 'b'
+  e           | 'é'
+  space       | ' '
+  hyphen      | '-'
+}
+
+pub type Keys = List<Key> where it.size <= 14
+
+pub fn typed(keys: [Key]) -> Text { Text.from_chars(keys.map(key => key.char)) }
+
 // Returns every word of this length, in alphabetical order.
 pub fn all_words(alphabet: Str, length: Size) -> List<Text> {
   var words: List<Text> = [""]

@@ -4,9 +4,8 @@ import labels { CodeSet, EmptyCode, Match, Misfit, Pair, Reading, Rules, Search 
 import random
 import ../test/pickups
 import ../test/words { with_gaps }
-import ./checks { described }
-import ./helpers { complaint }
-import ./model { Codes, Word, spelled }
+import ./checks { described, expect_model_audit, expect_model_reading }
+import ./model { Codes, Key, Keys, Word, spelled, typed }
 
 test "a new code keeps its distance from an issued one, less its gaps" {
   var set = CodeSet.new(["GE-476-945"])
@@ -66,12 +65,47 @@ test read_pickup {
   "GE-476x245"   => "found 0 [remove x at 6] 10 []"
 }
 
+// The last two codes have gaps of their own.
+fn read_mixed(sequence: Str) -> Text {
+  set = CodeSet.new(["GE476245", "AB-CD-EF", "X-Y-Z-W-"])
+  expect set.radius() == 1
+  described(set, sequence)
+}
+
+test read_mixed {
+  "GE-476-245"     => "found 0 [] 10 []"
+  "GE-486 245"     => "found 0 [replace 8 with 7 at 4] 10 []"
+  "AB-CD-EF box 2" => "found 1 [] 8 []"
+  " AB - CD - EF"  => "found 1 [] 13 []"
+  "AB-CDEF"        => "found 1 [] 7 []"
+  "AB--CD-EF"      => "found 1 [] 9 []"
+  "AB---CD---EF"   => "found 1 [] 12 []"
+  "X-Y-Z-W--"      => "found 2 [] 7 []"
+  "?-?-?-?-"       => "beyond 2 [replace ? with X at 0, replace ? with Y at 2, replace ? with Z at 4, replace ? with W at 6] 7 [0, 1, 3, 5]"
+}
+
 test "codes that differ only in gaps are like a code that was issued twice" {
-  set = CodeSet.new(["AB-12", "AB12"])
-  expect set.closest_pairs() == [Pair { first: 0, second: 1, distance: 0 }]
+  twins = CodeSet.new(["AB-12", "AB12"])
+  expect twins.closest_pairs() == [Pair { first: 0, second: 1, distance: 0 }]
+  expect twins.radius() is none
+  expect described(twins, "AB-12") == "ambiguous [0, 1] at 0"
+
+  triplets = CodeSet.new(["GE476245", "GE-476-245", "GE 476 245"])
+  expect triplets.closest_pairs().map(pair => pair.distance) == [0, 0, 0]
+  for sequence in triplets.codes + ["GE47-6245"] {
+    expect described(triplets, sequence) == "ambiguous [0, 1, 2] at 0"
+  }
+}
+
+test "a set with no radius still accepts a clean code that has a gap" {
+  expect described(CodeSet.new(["AC", "AC", "G-G"]), "G-G") == "found 2 [] 3 []"
+  expect described(CodeSet.new(["AC", "AC", "G-G", "GG"]), "G-G") == "ambiguous [2, 3] at 0"
+}
+
+test "a code that starts another once its gaps are skipped isn't taken for it" {
+  set = CodeSet.new(["A--B", "ABCD"])
   expect set.radius() is none
-  expect set.read("AB-12") == :ambiguous(ids: [0, 1], slips: 0)
-  expect labels.distance("GE476245", "GE-476-245") == 0
+  expect described(set, "A-BCD") == "ambiguous [0, 1] at 0"
 }
 
 test "a code that starts another is still found where the other doesn't follow" {
@@ -94,11 +128,32 @@ test "a code of nothing but gaps is refused" {
   expect CodeSet.new(["AB", "- -"]) fails EmptyCode { id: 1 }
 }
 
-test complaint {
-  "AA- ", 8, 0, []  => "the alphabet has the gap '-'"
-  "A -", 0, 1, []   => "the alphabet has the gap ' '"
-  "AB-", 8, 3, []   => "the alphabet has the gap '-'"
-  "A_–\t", 8, 3, [] => "fine"
+type GappedCode = List<Key> where 1 <= it.size <= 7
+type GappedCodes = List<GappedCode> where it.size <= 5
+
+// Expects each code of nothing but gaps to be refused, and returns a set of the others.
+fn without_blanks(take codes: List<Text>) -> CodeSet {
+  while codes.find_where(code => model.without_gaps(code).is_empty()) is some(id) {
+    expect CodeSet.new(codes) fails EmptyCode(blank) and blank.id == id
+    _ = codes.remove(id)
+  }
+
+  CodeSet.new(codes)
+}
+
+test "codes that have gaps are read and audited as in the model" (issued: GappedCodes, keys: Keys) {
+  set = without_blanks(issued.map(typed))
+  expect_model_audit(set)
+  expect_model_reading(set, typed(keys))
+  for code in set.codes { expect_model_reading(set, code + typed(keys)) }
+}
+
+test "every short sequence is read as the model reads it, when codes have gaps" {
+  other = each("aa", "b b", "----", "-a--")
+  for code in model.all_words("ab-", 3) {
+    set = without_blanks([code, other])
+    for sequence in model.all_words("ab -", 4) { expect_model_reading(set, sequence) }
+  }
 }
 
 fn with_plain_code(reading: Reading) -> Reading {

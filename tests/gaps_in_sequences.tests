@@ -1,8 +1,8 @@
-// Reads sequences that have spaces and hyphens.
+// Reads sequences that have spaces and hyphens, in sets whose codes have none.
 
-import labels { CodeSet, EmptyCode, Match, Reading, Repair }
-import ./checks { described, expect_model_audit, expect_model_reading }
-import ./model { Codes, spelled }
+import labels { CodeSet, Match, Reading, Repair }
+import ./checks { described, expect_model_reading }
+import ./model { Codes, Keys, spelled, typed }
 
 fn pickups() -> CodeSet { CodeSet.new(["GE476245", "GE476938", "CF892857"]) }
 
@@ -29,11 +29,6 @@ test pickup {
   "GE\u{a0}476245"      => "found 0 [remove \u{a0} at 2] 10 []"
 }
 
-test "a gap is nothing to the distance and the audits" {
-  expect labels.distance("GE476245", "GE-476-245") == 0
-  expect CodeSet.new(["GE476245", "GE 476 245"]).closest_pairs().map(pair => pair.distance) == [0]
-}
-
 test "any number of gaps is skipped" {
   expect pickup("-".repeat(1_000_000) + "GE476245") == "found 0 [] 1000008 []"
 }
@@ -46,18 +41,6 @@ test "offsets count bytes" {
 test "a code that left no trace ends at 0, before any gaps" {
   expect described(CodeSet.new(["AB"]), " - ") == "beyond 0 [insert A at 0, insert B at 0] 0 []"
 }
-
-table Key | char: Char {
-  a       | 'a'
-  b       | 'b'
-  e       | 'é'
-  space   | ' '
-  hyphen  | '-'
-}
-
-type Keys = List<Key> where it.size <= 14
-
-fn typed(keys: [Key]) -> Text { Text.from_chars(keys.map(key => key.char)) }
 
 test "a sequence with gaps is read as the model reads it" (issued: Codes, keys: Keys) {
   expect_model_reading(CodeSet.new(issued.map(spelled)), typed(keys))
@@ -104,70 +87,5 @@ test "every short sequence with gaps is read as the model reads it" {
       expect_model_reading(set, sequence)
       expect_only_offsets_change(set, sequence)
     }
-  }
-}
-
-// The last two codes have gaps of their own.
-fn mixed(sequence: Str) -> Text {
-  set = CodeSet.new(["GE476245", "AB-CD-EF", "X-Y-Z-W-"])
-  expect set.radius() == 1
-  described(set, sequence)
-}
-
-test mixed {
-  "GE-476-245"     => "found 0 [] 10 []"
-  "GE-486 245"     => "found 0 [replace 8 with 7 at 4] 10 []"
-  "AB-CD-EF box 2" => "found 1 [] 8 []"
-  " AB - CD - EF"  => "found 1 [] 13 []"
-  "AB-CDEF"        => "found 1 [] 7 []"
-  "AB--CD-EF"      => "found 1 [] 9 []"
-  "AB---CD---EF"   => "found 1 [] 12 []"
-  "X-Y-Z-W--"      => "found 2 [] 7 []"
-  "?-?-?-?-"       => "beyond 2 [replace ? with X at 0, replace ? with Y at 2, replace ? with Z at 4, replace ? with W at 6] 7 [0, 1, 3, 5]"
-}
-
-test "codes that only differ by their gaps are ambiguous" {
-  set = CodeSet.new(["GE476245", "GE-476-245", "GE 476 245"])
-  for sequence in set.codes + ["GE47-6245"] {
-    expect described(set, sequence) == "ambiguous [0, 1, 2] at 0"
-  }
-}
-
-test "a set with no radius still accepts a clean code that has a gap" {
-  expect described(CodeSet.new(["AC", "AC", "G-G"]), "G-G") == "found 2 [] 3 []"
-  expect described(CodeSet.new(["AC", "AC", "G-G", "GG"]), "G-G") == "ambiguous [2, 3] at 0"
-}
-
-test "a code that starts another once its gaps are skipped isn't taken for it" {
-  set = CodeSet.new(["A--B", "ABCD"])
-  expect set.radius() is none
-  expect described(set, "A-BCD") == "ambiguous [0, 1] at 0"
-}
-
-type GappedCode = List<Key> where 1 <= it.size <= 7
-type GappedCodes = List<GappedCode> where it.size <= 5
-
-// Expects each code of nothing but gaps to be refused, and returns a set of the others.
-fn without_blanks(take codes: List<Text>) -> CodeSet {
-  while codes.find_where(code => model.without_gaps(code).is_empty()) is some(id) {
-    expect CodeSet.new(codes) fails EmptyCode(blank) and blank.id == id
-    _ = codes.remove(id)
-  }
-
-  CodeSet.new(codes)
-}
-
-test "codes that have gaps are read and audited as in the model" (issued: GappedCodes, keys: Keys) {
-  set = without_blanks(issued.map(typed))
-  expect_model_audit(set)
-  expect_model_reading(set, typed(keys))
-  for code in set.codes { expect_model_reading(set, code + typed(keys)) }
-}
-
-test "every short sequence is read as the model reads it, when codes have gaps" {
-  other = each("aa", "b b", "----", "-a--")
-  for code in model.all_words("ab-", 3) {
-    set = without_blanks([code, other])
-    for sequence in model.all_words("ab -", 4) { expect_model_reading(set, sequence) }
   }
 }

@@ -1,6 +1,6 @@
 // Reads sets of a realistic size in which some codes were issued with hyphens.
 
-import labels { CodeSet, Rules }
+import labels { CodeSet, Match, Rules }
 import random
 import ./pickups
 import ./timing
@@ -37,22 +37,34 @@ fn read_all(set: CodeSet, sequences: [Text]) {
   }
 }
 
+// The set has an old code of another shape, 2,000 that were issued in groups, and 2,000 plain ones.
 fn grouped_and_plain_codes_are_found_as_themselves() {
   rules = pickups.shaped_rules(distance: 3)
-  var plain = CodeSet.new()
+  var plain = CodeSet.new(["OLD-0001"])
   :complete(first) = plain.extend(rules, 2000) else panic("2,000 codes fit")
-  var set = CodeSet.new(first.map(code => grouped(code, "-")))
+  var set = CodeSet.new(plain.codes[..1] + first.map(code => grouped(code, "-")))
   :complete(second) = set.extend(rules, 2000) else panic("2,000 more codes fit")
-  for id, code in first + second {
+  for at, code in first + second {
+    expect_clean_read(set, at + 1, "{code[..2]}-{code[2..5]} {code[5..]}")
     for typed in with_any_one_digit(code) {
-      for gap in ["-", " ", ""] {
-        sequence = grouped(typed, gap)
-        if not (set.read(sequence) is :found(pickup) and pickup.id == id) {
-          panic("{sequence} wasn't found as {set.codes[id]}")
-        }
-      }
+      for gap in ["-", " ", ""] { _ = found_as(set, at + 1, grouped(typed, gap)) }
     }
   }
+}
+
+fn expect_clean_read(set: CodeSet, id: Size, sequence: Str) {
+  pickup = found_as(set, id, sequence)
+  if not pickup.repairs.is_empty() or pickup.remainder_start != sequence.size {
+    panic("{sequence} was read as {pickup}")
+  }
+}
+
+fn found_as(set: CodeSet, id: Size, sequence: Str) -> Match {
+  if set.read(sequence) is :found(pickup) and pickup.id == id and pickup.code == set.codes[id] {
+    return pickup
+  }
+
+  panic("{sequence} wasn't found as {set.codes[id]}")
 }
 
 fn grouped(code: Str, gap: Str) -> Text { "{code[..2]}{gap}{code[2..5]}{gap}{code[5..]}" }
