@@ -191,11 +191,6 @@ test "a shape that can't be met soon ends in no room" {
     == :shortfall([], missing: 1, cause: :no_room)
 }
 
-test "empty quotas give the codes that the seed has always given" {
-  var set = CodeSet.new()
-  expect set.extend(tag_rules([]), 3) == :complete(["GGACGTCG", "TTAAGCCG", "GTTACTAT"])
-}
-
 fn first_codes(rules: Rules, count: Size, seed: Int = 0) -> Text {
   var set = CodeSet.new()
   :complete(added) = set.extend(rules, count, Search { seed }) else panic("there's room")

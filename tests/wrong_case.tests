@@ -76,15 +76,19 @@ fn some_texts(edit rng: random.Rng) -> List<Text> {
 }
 
 test "exactly the model's wrong cases are refused, and the first is named" (seed: Int) {
-  expect_model_cases(seed)
-}
-
-test "an alphabet with no letters has no wrong case" { expect_model_cases(-2582305) }
-
-fn expect_model_cases(seed: Int) {
   var rng = random.new(seed)
   alphabet = "0" + Text.from_chars(lookalikes.char_list().filter(_ => rng.below(2) == 0))
-  texts = some_texts(edit rng)
+  expect_model_cases(alphabet, some_texts(edit rng))
+}
+
+test "an alphabet with no letters has no wrong case" {
+  texts: List<Text> = ["k", "\u{212a}", "Ék", "A"]
+  expect model.first_in_wrong_case("0", texts) is none
+  expect_model_cases("0", texts)
+}
+
+// The alphabet has to have a 0.
+fn expect_model_cases(alphabet: Str, texts: [Text]) {
   rules = Rules.new(alphabet, length: 8, distance: 1)
   var set = CodeSet.new(texts)
   match model.first_in_wrong_case(alphabet, texts) {
