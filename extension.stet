@@ -23,7 +23,7 @@ pub fn CodeSet.add(edit self, rules: Rules, candidate: Str) fails Refusal {
 
   code_rules.check_spelling(rules, candidate)
   if @letters.first_wrong(rules.alphabet) is some(id) { fail :wrong_case(id) }
-  if @index.search(gaps.without_gaps(candidate), :separation, rules.distance - 1, :first)
+  if @index.search(gaps.gapless_char_list(candidate), :separation, rules.distance - 1, :first)
       is [near] {
     fail :too_close(id: near.id, distance: near.slips)
   }
@@ -197,7 +197,7 @@ fn CodeSet.add_in_order(
 // No code is in the wrong case, or too short for any word to be far enough from it.
 spec fn is_worth_a_search(rules: Rules, codes: [Text]) -> Bool {
   casing.are_right(rules.alphabet, codes)
-    and every code in codes { kept(code).size >= rules.distance }
+    and every code in codes { gapless_symbols(code).size >= rules.distance }
 }
 
 // The code meets every rule, and keeps its distance from all the others.
@@ -237,7 +237,7 @@ pub spec fn is_true_cause(cause: Cause, rules: Rules, codes: [Text], search: Sea
     :gave_up => casing.are_right(rules.alphabet, codes)
       and search.max_refusals < 2 * word_count(rules)
       and is_full_up_to(rules, codes, search.max_refusals / 2)
-      and every code in codes { kept(code).size >= rules.distance }
+      and every code in codes { gapless_symbols(code).size >= rules.distance }
   }
 }
 

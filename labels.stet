@@ -15,7 +15,7 @@ import ./core/allowance { Allowance }
 import ./core/casing { Letters }
 import ./core/drawing
 import ./core/edits as lemmas { edits, edits_to_start, separation, symbols }
-import ./core/gaps { kept }
+import ./core/gaps { gapless_symbols }
 import ./core/index { Hit, Index }
 import ./core/order { place, word_count }
 import ./core/quotas
@@ -28,16 +28,19 @@ pub type CodeSet {
   pub readonly codes: List<Text>,
   // The codes without their gaps, which is how they're measured and read.
   index: Index,
+  // The first code that has each letter, for finding the wrong case. It takes the codes as they're
+  // written, as the claims about case do. A gap isn't a letter, so it plays no part here.
   letters: Letters,
-  // The distance of the closest pair. With one code it's that code's length, and with none it's 0.
+  // The distance of the closest pair, which leaves gaps out. With one code it's that code's length,
+  // less its gaps, and with none it's 0.
   spacing: Size,
-  // The number of symbols in the longest code.
+  // The number of symbols in the longest code, less its gaps.
   longest: Size,
 }
   // A code that's been issued is never changed, dropped or moved.
   claim every method { (old @codes).is_prefix_of(@codes) }
   claim @index.words.size == @codes.size
-  claim every id, word in @index.words { word == kept(@codes[id]) }
+  claim every id, word in @index.words { word == gapless_symbols(@codes[id]) }
   claim every word in @index.words { max(@spacing, 1) <= word.size <= @longest }
   claim is_spacing(@index.words, @spacing)
   claim @letters.words.size == @codes.size
@@ -56,7 +59,7 @@ spec fn is_spacing(words: [List<Char>], spacing: Int) -> Bool {
 }
 
 // The distance between two texts, for claims.
-pub spec fn apart(a: Str, b: Str) -> Int { separation(kept(a), kept(b)) }
+pub spec fn apart(a: Str, b: Str) -> Int { separation(gapless_symbols(a), gapless_symbols(b)) }
 
 // A code that's empty, or nothing but gaps, would match every sequence.
 pub data EmptyCode { id: Size }
@@ -68,7 +71,7 @@ EmptyCode is Shown {
 // Makes a set of the codes that are already issued, exactly as they are. They may have any lengths
 // and symbols, and be as close as they happen to be, which the radius and an audit will show.
 pub fn CodeSet.new(issued: [Text] = []) -> CodeSet fails EmptyCode {
-  claim fails == any code in issued { kept(code).is_empty() }
+  claim fails == any code in issued { gapless_symbols(code).is_empty() }
   claim if succeeds { result.codes == issued }
 
   var set = CodeSet {
@@ -80,7 +83,7 @@ pub fn CodeSet.new(issued: [Text] = []) -> CodeSet fails EmptyCode {
   }
 
   for id, code in issued {
-    if gaps.without_gaps(code).is_empty() { fail EmptyCode { id } }
+    if gaps.gapless_char_list(code).is_empty() { fail EmptyCode { id } }
     set.push(code, clearance: 0)
   }
 
@@ -102,11 +105,11 @@ pub fn CodeSet.radius(self) -> Size? {
 
 // Adds a code that's known to be at least `clearance` from all the others.
 fn CodeSet.push(edit self, code: Str, clearance: Size) {
-  proved require kept(code).size >= 1
+  proved require gapless_symbols(code).size >= 1
   proved require every other in @codes { apart(other, code) >= clearance }
   claim @codes == old @codes + [code]
 
-  word = gaps.without_gaps(code)
+  word = gaps.gapless_char_list(code)
   var spacing = if @codes.is_empty() { word.size } else { @spacing }
   while spacing > clearance {
     invariant spacing <= if @codes.is_empty() { word.size } else { @spacing }
@@ -132,5 +135,5 @@ fn CodeSet.push(edit self, code: Str, clearance: Size) {
 pub fn distance(a: Str, b: Str) -> Size {
   claim result == apart(a, b)
 
-  Table.of(gaps.without_gaps(a), gaps.without_gaps(b)).score(:separation)
+  Table.of(gaps.gapless_char_list(a), gaps.gapless_char_list(b)).score(:separation)
 }

@@ -2,7 +2,7 @@
 // This file is only here for its proofs, and users can't import it.
 
 import ./core/edits as lemmas { edits, symbols }
-import ./core/gaps { kept }
+import ./core/gaps { gapless_symbols }
 import ./core/quotas
 import ./labels { CodeSet, Quota, Rules, distance }
 
@@ -24,18 +24,16 @@ spec fn damaged(word: [Char], slips: [Slip]) -> [Char] {
 }
 
 spec fn turn_into_a_start(slips: [Slip], code: Str, text: Str) -> Bool {
-  damaged(without_gaps(symbols(code)), slips).is_prefix_of(without_gaps(symbols(text)))
+  damaged(ungrouped(symbols(code)), slips).is_prefix_of(ungrouped(symbols(text)))
 }
 
-spec fn without_gaps(word: [Char]) -> [Char] {
-  word.filter(symbol => symbol != ' ' and symbol != '-')
-}
+spec fn ungrouped(word: [Char]) -> [Char] { word.filter(symbol => symbol != ' ' and symbol != '-') }
 
 // Someone wrote the code in any groups, which needn't be those that it was issued in, and made
 // these slips, which may involve gaps too. The sequence starts with that, in any groups again.
 spec fn came_from(sequence: Str, code: Str, written: [Char], slips: [Slip]) -> Bool {
-  without_gaps(written) == without_gaps(symbols(code))
-    and without_gaps(damaged(written, slips)).is_prefix_of(without_gaps(symbols(sequence)))
+  ungrouped(written) == ungrouped(symbols(code))
+    and ungrouped(damaged(written, slips)).is_prefix_of(ungrouped(symbols(sequence)))
 }
 
 // Take any code of any set, make no more slips than the radius, and put anything after it.
@@ -76,13 +74,13 @@ pub proof fn distance_is_never_too_high(a: Str, b: Str, slips: [Slip]) {
   require turn_into_a_start(slips, a, b)
   claim distance(a, b) == distance(b, a) <= slips.size
 
-  slips_cover_a_start(slips, without_gaps(symbols(a)), without_gaps(symbols(b)))
+  slips_cover_a_start(slips, ungrouped(symbols(a)), ungrouped(symbols(b)))
 }
 
 // And that many are enough.
 pub proof fn distance_is_never_too_low(a: Str, b: Str) {
-  spec first = without_gaps(symbols(a))
-  spec second = without_gaps(symbols(b))
+  spec first = ungrouped(symbols(a))
+  spec second = ungrouped(symbols(b))
   spec forward = way_to_a_start(first, second)
   spec backward = way_to_a_start(second, first)
   claim turn_into_a_start(forward, a, b) and turn_into_a_start(backward, b, a)
@@ -114,7 +112,11 @@ pub proof fn half_the_distance_is_never_misread(
 
   slips_cover_the_edits(sequence, set.codes[id], written, slips)
   if set.read(sequence) is :found(closest) | :beyond_radius(closest) {
-    lemmas.no_sequence_is_near_both(kept(set.codes[id]), kept(closest.code), kept(sequence))
+    lemmas.no_sequence_is_near_both(
+      gapless_symbols(set.codes[id]),
+      gapless_symbols(closest.code),
+      gapless_symbols(sequence),
+    )
   }
 }
 
@@ -169,16 +171,16 @@ spec fn look_alike(a: [Char], b: [Char]) -> Bool {
 
 proof fn slips_cover_the_edits(sequence: Str, code: Str, written: [Char], slips: [Slip]) {
   require came_from(sequence, code, written, slips)
-  claim lemmas.edits_to_start(kept(code), kept(sequence)) <= slips.size
+  claim lemmas.edits_to_start(gapless_symbols(code), gapless_symbols(sequence)) <= slips.size
 
   each_slip_is_one_edit(written, slips)
   gaps.skipping_is_no_farther(written, damaged(written, slips))
   gaps_are_what_is_skipped(written)
-  start = gaps.strip(damaged(written, slips))
-  lemmas.less_sequence_is_no_closer(kept(code), kept(sequence), start.size)
+  start = gaps.gapless_word(damaged(written, slips))
+  lemmas.less_sequence_is_no_closer(gapless_symbols(code), gapless_symbols(sequence), start.size)
 }
 
-proof fn gaps_are_what_is_skipped(word: [Char]) { claim without_gaps(word) == gaps.strip(word) }
+proof fn gaps_are_what_is_skipped(word: [Char]) { claim ungrouped(word) == gaps.gapless_word(word) }
 
 proof fn slips_cover_a_start(slips: [Slip], code: [Char], text: [Char]) {
   require damaged(code, slips).is_prefix_of(text)

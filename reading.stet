@@ -61,7 +61,7 @@ pub fn CodeSet.read(self, sequence: Str) -> Reading {
       @spacing <= @slips_from(j, sequence) + @slips_from(i, sequence)
     }
   } by {
-    lemmas.no_sequence_is_near_both(@index.words[j], @index.words[i], kept(sequence))
+    lemmas.no_sequence_is_near_both(@index.words[j], @index.words[i], gapless_symbols(sequence))
   }
 
   if hits.size > 1 {
@@ -125,7 +125,7 @@ fn CodeSet.within(self, sequence: Str, limit: Size) -> List<Hit> {
   prove every id, word in @index.words {
     min(edits_to_start(word, window), limit + 1) == min(@slips_from(id, sequence), limit + 1)
   } by {
-    lemmas.far_symbols_dont_matter(word, kept(sequence), window.size, limit)
+    lemmas.far_symbols_dont_matter(word, gapless_symbols(sequence), window.size, limit)
   }
 
   @index.search(window, :reading, limit, :all)
@@ -135,7 +135,7 @@ fn CodeSet.within(self, sequence: Str, limit: Size) -> List<Hit> {
 pub spec fn CodeSet.slips_from(self, id: Int, sequence: Str) -> Int {
   require 0 <= id < @codes.size
 
-  edits_to_start(kept(@codes[id]), kept(sequence))
+  edits_to_start(gapless_symbols(@codes[id]), gapless_symbols(sequence))
 }
 
 // Every other code is farther from the sequence than this one, which has the fewest repairs.
@@ -150,13 +150,18 @@ pub spec fn CodeSet.is_only_match(self, closest: Match, sequence: Str) -> Bool {
 
 // Apart from the gaps, making the repairs turns the sequence, up to the remainder, into the code.
 pub spec fn Match.restores_its_code(self, sequence: Str) -> Bool {
-  alignment.after_repairs(sequence, @repairs, 0, @remainder_start) == some(kept(@code))
+  alignment.after_repairs(sequence, @repairs, 0, @remainder_start) == some(gapless_symbols(@code))
 }
 
 // The remainder starts are exactly the places where the code can end with so few repairs. The one
 // that's given is preferred to the others, which are in order.
 pub spec fn Match.has_every_end(self, sequence: Str) -> Bool {
-  alignment.are_best_ends(kept(@code), sequence, @remainder_start, @other_remainder_starts)
+  alignment.are_best_ends(
+    gapless_symbols(@code),
+    sequence,
+    @remainder_start,
+    @other_remainder_starts,
+  )
 }
 
 // These are several codes, which take exactly this many slips, and all the others take more.

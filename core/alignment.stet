@@ -6,7 +6,7 @@ must not panic
 part proofs/alignment
 
 import ./edits as lemmas { edits, edits_to_start, symbols }
-import ./gaps { kept }
+import ./gaps { gapless_symbols }
 import ./slips { Table }
 
 // One step from what was read to the code. `at` is a byte offset in the sequence as it was read.
@@ -32,12 +32,12 @@ pub spec fn after_repairs(sequence: Str, repairs: [Repair], from: Int, to: Int) 
   decreases repairs.size
 
   if not (sequence.is_boundary(from) and sequence.is_boundary(to) and from <= to) { return none }
-  first = repairs.first() else return kept(sequence[from..to])
+  first = repairs.first() else return gapless_symbols(sequence[from..to])
   (at, next, found, expected) = change(first)
   if not (from <= at and sequence.is_boundary(at) and gaps.is_end(sequence, next)) { return none }
   if symbols(sequence[at..next]) != found { return none }
   rest = try after_repairs(sequence, repairs[1..], next, to)
-  kept(sequence[from..at]) + expected + rest
+  gapless_symbols(sequence[from..at]) + expected + rest
 }
 
 // The offsets where a repair starts and stops, the symbols that it takes out, and those that it
@@ -58,7 +58,11 @@ pub spec fn are_best_ends(code: [Char], sequence: Str, end: Int, others: [Size])
   is_best_end(code, sequence, end)
     and (every other in others {
       is_best_end(code, sequence, other)
-        and is_preferred(kept(sequence[..end]).size, kept(sequence[..other]).size, code.size)
+        and is_preferred(
+          gapless_symbols(sequence[..end]).size,
+          gapless_symbols(sequence[..other]).size,
+          code.size,
+        )
     })
     and (every i in 1..others.size { others[i - 1] < others[i] })
     and every at in 0..=sequence.size {
@@ -69,7 +73,8 @@ pub spec fn are_best_ends(code: [Char], sequence: Str, end: Int, others: [Size])
 // This byte offset ends a start of the sequence that's as close to the code as any.
 pub spec fn is_best_end(code: [Char], sequence: Str, at: Int) -> Bool {
   gaps.is_end(sequence, at)
-    and edits(code, kept(sequence[..at])) == edits_to_start(code, kept(sequence))
+    and edits(code, gapless_symbols(sequence[..at]))
+      == edits_to_start(code, gapless_symbols(sequence))
 }
 
 // The first end is nearer the code's length, or it's as near and earlier. All three count symbols.
@@ -82,13 +87,13 @@ pub spec fn is_preferred(end: Int, other: Int, length: Int) -> Bool {
 // earlier of two. So a wrong last symbol is taken to be replaced, and not lost.
 // `slips` is how many the code is known to take, which limits how far its end can be.
 pub fn align(code: [Char], sequence: Str, slips: Size) -> Alignment {
-  proved require slips == edits_to_start(code, kept(sequence))
+  proved require slips == edits_to_start(code, gapless_symbols(sequence))
   claim result.repairs.size == slips
   claim after_repairs(sequence, result.repairs, 0, result.end) == some(code)
   claim are_best_ends(code, sequence, result.end, result.other_ends)
 
   window = gaps.first_symbols(sequence, code.size + slips)
-  proof lemmas.far_symbols_dont_matter(code, kept(sequence), window.size, slips)
+  proof lemmas.far_symbols_dont_matter(code, gapless_symbols(sequence), window.size, slips)
   offsets = gaps.ends(sequence, window)
   table = Table.of(code, window)
   fewest = table.score(:reading)

@@ -17,8 +17,7 @@ pub type Allowance {
   // How many more random candidates may be refused.
   pub readonly left: Size,
   // Quotas can leave far fewer words than the alphabet and the length do. This sweep goes through
-  // those that are left, `words_per_refusal` steps for each refusal, and ends the allowance with
-  // it.
+  // those, by `words_per_refusal` steps for each refusal, and the allowance ends when it does.
   scout: Sweep,
 }
 

@@ -14,7 +14,7 @@ pub type Rules {
   pub readonly quotas: List<Quota>,
   runs: Runs,
 } where not alphabet.is_empty() and 1 <= distance <= length
-  claim every symbol in @alphabet { not gaps.is_skipped(symbol) }
+  claim every symbol in @alphabet { not gaps.is_gap_spec(symbol) }
   claim casing.are_right(@alphabet, @forbidden)
   claim @runs.words.size == @forbidden.size
   claim every place, word in @runs.words { word == symbols(@forbidden[place]) }
@@ -92,7 +92,7 @@ pub fn Rules.new(
       and result.quotas == quotas
   }
 
-  spec first_gap = symbols(alphabet).find_where(symbol => gaps.is_skipped(symbol))
+  spec first_gap = symbols(alphabet).find_where(symbol => gaps.is_gap_spec(symbol))
   spec is_well_formed = first_gap is none
     and not alphabet.is_empty()
     and (every symbol in symbols(alphabet) { symbols(alphabet).count_of(symbol) == 1 })
@@ -115,12 +115,12 @@ pub fn Rules.new(
     }
   }
 
-  letters = alphabet.char_list()
-  if letters.first_where(gaps.is_gap) is some(gap) { fail :gap_in_alphabet(gap) }
-  if letters.is_empty() { fail :empty_alphabet }
+  all_symbols = alphabet.char_list()
+  if all_symbols.first_where(gaps.is_gap) is some(gap) { fail :gap_in_alphabet(gap) }
+  if all_symbols.is_empty() { fail :empty_alphabet }
   var seen = Set<Char>()
-  for at, symbol in letters {
-    invariant every other: Char { letters[..at].count_of(other) == Int(seen.has(other)) }
+  for at, symbol in all_symbols {
+    invariant every other: Char { all_symbols[..at].count_of(other) == Int(seen.has(other)) }
 
     if seen.has(symbol) { fail :repeated_symbol(symbol) }
     seen.add(symbol)
@@ -130,18 +130,18 @@ pub fn Rules.new(
   if not (1 <= distance <= length) { fail :distance_out_of_range(distance) }
   if forbidden.any(run => run.is_empty()) { fail :empty_run }
   for run in forbidden {
-    if run.char_list().any(symbol => casing.is_in_wrong_case(letters, symbol)) {
+    if run.char_list().any(symbol => casing.is_in_wrong_case(all_symbols, symbol)) {
       fail :wrong_case(run)
     }
   }
 
   for place, quota in quotas {
-    if code_quotas.first_fault(quota, letters, length) is some(fault) {
+    if code_quotas.first_fault(quota, all_symbols, length) is some(fault) {
       fail :invalid_quota(place, fault)
     }
   }
 
-  Rules { alphabet: letters, length, distance, forbidden, quotas, runs: Runs.new(forbidden) }
+  Rules { alphabet: all_symbols, length, distance, forbidden, quotas, runs: Runs.new(forbidden) }
 }
 
 pub fn has_run(rules: Rules, word: [Char]) -> Bool { rules.runs.first_in(word) is not none }

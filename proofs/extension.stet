@@ -17,6 +17,6 @@ proof fn a_code_cant_join_twice(rules: Rules, codes: [Text], code: Text) {
 // The sweep takes a word as it's written, and the distance takes it without its gaps.
 proof fn no_new_code_has_a_gap(rules: Rules) {
   claim every code: Text {
-    if code_rules.is_well_spelled(rules, code) { kept(code) == symbols(code) }
+    if code_rules.is_well_spelled(rules, code) { gapless_symbols(code) == symbols(code) }
   }
 }

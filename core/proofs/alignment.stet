@@ -4,7 +4,7 @@ part of alignment
 proof fn a_good_symbol_is_kept(sequence: Str, repairs: [Repair], from: Int, at: Int, to: Int) {
   require sequence.is_boundary(from), from <= at
   claim if after_repairs(sequence, repairs, at, to) is some(rest) {
-    after_repairs(sequence, repairs, from, to) == some(kept(sequence[from..at]) + rest)
+    after_repairs(sequence, repairs, from, to) == some(gapless_symbols(sequence[from..at]) + rest)
   }
 
   if after_repairs(sequence, repairs, at, to) is not none {
@@ -24,7 +24,7 @@ proof fn a_symbol_is_passed(
   rest: [Char],
 ) {
   require gaps.is_end(sequence, from), gaps.is_end(sequence, end)
-  require kept(sequence[..end]) == kept(sequence[..from]) + [found]
+  require gapless_symbols(sequence[..end]) == gapless_symbols(sequence[..from]) + [found]
   require after_repairs(sequence, done, end, to) == some(rest)
 
   spec at = end - found.utf8_size()
@@ -63,10 +63,10 @@ proof fn ends_hold_in_bytes(
   others: [Size],
   other_ends: [Size],
 ) {
-  spec slips = edits_to_start(code, kept(sequence))
+  spec slips = edits_to_start(code, gapless_symbols(sequence))
 
-  require window.is_prefix_of(kept(sequence)), gaps.are_ends(sequence, window, offsets)
-  require window.size == min(code.size + slips, kept(sequence).size)
+  require window.is_prefix_of(gapless_symbols(sequence)), gaps.are_ends(sequence, window, offsets)
+  require window.size == min(code.size + slips, gapless_symbols(sequence).size)
   require 0 <= best <= window.size and every end in others { end <= window.size }
   require every end in 0..=window.size {
     (edits(code, window[..end]) == slips) == (end == best or others.has(end))
@@ -81,7 +81,7 @@ proof fn ends_hold_in_bytes(
 
   prove is_best_end(code, sequence, offsets[best])
   prove every i, at in other_ends {
-    is_best_end(code, sequence, at) and kept(sequence[..at]).size == others[i]
+    is_best_end(code, sequence, at) and gapless_symbols(sequence[..at]).size == others[i]
   } by {
     prove others.has(others[i]) and edits(code, window[..others[i]]) == slips
   }
@@ -98,8 +98,8 @@ proof fn ends_hold_in_bytes(
     if is_best_end(code, sequence, at) { at == offsets[best] or other_ends.has(at) }
   } by {
     gaps.a_cut_keeps_a_start(sequence, at)
-    count = kept(sequence[..at]).size
-    prove count <= window.size and kept(sequence[..at]) == window[..count]
+    count = gapless_symbols(sequence[..at]).size
+    prove count <= window.size and gapless_symbols(sequence[..at]) == window[..count]
     gaps.ends_rise(sequence, at, offsets[count])
   }
 }
