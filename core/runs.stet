@@ -9,7 +9,6 @@ must not panic
 part proofs/runs
 
 import ./edits { symbols }
-import ./gaps
 import ./texts
 
 // The node that a step back over a symbol leads to, from another node. The root is node 0.

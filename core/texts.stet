@@ -81,3 +81,12 @@ pub proof fn cut_after_symbols(text: Str, count: Int) {
   prove word[..count] + word[count..] == word
   encoding_is_valid(word[count..])
 }
+
+pub proof fn a_cut_splits_the_symbols(text: Str, from: Int, at: Int, to: Int) {
+  require from <= at <= to
+  require text.is_boundary(from), text.is_boundary(at), text.is_boundary(to)
+  claim symbols(text[from..to]) == symbols(text[from..at]) + symbols(text[at..to])
+
+  text_is_its_symbols(text[from..at])
+  encoding_joins(symbols(text[from..at]), symbols(text[at..to]))
+}

@@ -1,6 +1,6 @@
 part of gaps
 
-// Cutting a stretch of the sequence in two cuts its symbols in two.
+// Cutting a stretch of the sequence in two cuts its symbols in two, with their gaps or without.
 pub proof fn a_cut_splits(sequence: Str, from: Int, at: Int, to: Int) {
   require from <= at <= to
   require sequence.is_boundary(from), sequence.is_boundary(at), sequence.is_boundary(to)
@@ -8,8 +8,7 @@ pub proof fn a_cut_splits(sequence: Str, from: Int, at: Int, to: Int) {
   claim gapless_symbols(sequence[from..to])
     == gapless_symbols(sequence[from..at]) + gapless_symbols(sequence[at..to])
 
-  texts.text_is_its_symbols(sequence[from..at])
-  texts.encoding_joins(symbols(sequence[from..at]), symbols(sequence[at..to]))
+  texts.a_cut_splits_the_symbols(sequence, from, at, to)
 }
 
 pub proof fn a_cut_keeps_a_start(sequence: Str, at: Int) {

@@ -90,8 +90,8 @@ proof fn bytes_match_whole_symbols(run: Str, code: Str, at: Int) {
   if run.size > 0 {
     to = at + run.size
     utf8_match(code, run, at)
-    gaps.a_cut_splits(code, 0, at, to)
-    gaps.a_cut_splits(code, 0, to, code.size)
+    texts.a_cut_splits_the_symbols(code, 0, at, to)
+    texts.a_cut_splits_the_symbols(code, 0, to, code.size)
     prove is_ending(symbols(run), symbols(code)[..symbols(code[..to]).size])
   }
 }
