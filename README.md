@@ -1,7 +1,16 @@
 # labels
-Builds and extends sets of short codes that stay far apart under substitutions, insertions and deletions, and reads damaged codes back without guessing.
+This Stet package makes short codes, such as sample tags and spoken pickup codes, that can still be recognized after someone gets them slightly wrong. You say what a code should look like, and it adds new codes that are far from each other and from those that you've already issued. Later it reads a damaged code back, and tells you what it repaired. If two codes are equally likely, it says so and doesn't guess.
 
-It's a Stet package for sample tags, spoken pickup codes and the like. To use it, run `stet add PATH/TO/THIS/FOLDER my/labels` in your project.
+## Four words
+- A *symbol* is one character of a code, or more exactly one Unicode code point.
+- A *slip* is one symbol that's replaced, added or lost. TTGCCAG is one slip from TTGACCAG.
+- The *distance* between two codes is the fewest slips that turn either one into a start of the other. That can be less than their edit distance, since the text after a code can stand in for what it lost.
+- A set's *radius* is the number of slips that it always corrects, which depends on its two closest codes.
+
+**To correct n slips, ask for a distance of 2n + 1.** So a distance of 3 corrects one slip, and 5 corrects two.
+
+## Making codes and reading them back
+Run `stet add PATH/TO/THIS/FOLDER my/labels` in your project. This program then adds 94 DNA tags to two that are in use, and reads one that has lost a symbol.
 
 ```stet
 import my/labels { CodeSet, Rules }
@@ -26,10 +35,62 @@ fn main() {
 94 new tags
 TTGACCAG [insert A at 3] GATTACA
 ```
-demo/main.stet is a longer example.
+The rules ask for codes of 8 symbols from the alphabet ACGT, at a distance of 3. A *forbidden run* is a piece of text that no new code may contain. Here those are GGC, and any symbol three times in a row. The *sequence* is any text that starts with a code, and the *remainder* is what follows the code.
+
+Issued codes needn't meet the rules, and each call that adds codes may have different rules. To keep a set, save `tags.codes`, and give that list to `CodeSet.new` next time. demo/main.stet is a longer example.
+
+## Calls
+| Call | What it does |
+|-|-|
+| `CodeSet.new(issued)` | Takes the codes that are in use, exactly as they are. It fails with `EmptyCode` if one is empty, or nothing but spaces and hyphens. |
+| `set.codes` | Lists the codes in the order of their issue. A code's id is its position. |
+| `Rules.new(alphabet, length, distance, forbidden, quotas)` | Says what new codes have to be like. The last two are optional. `repeats(alphabet, 3)` lists the runs AAA, CCC and so on. |
+| `set.extend(rules, count, search)` | Adds `count` generated codes, or reports a shortfall and keeps those that it found. The optional `Search { seed, max_refusals }` picks other codes, or sets how long it tries. |
+| `set.add(rules, candidate)` | Adds a code of your own, or fails with the reason. |
+| `set.read(sequence)` | Finds the code at the start of a sequence of any length. |
+| `set.radius()` | Returns the radius. It's none if the set is empty, or if one code starts with another. |
+| `set.closest_pairs()`, `set.pairs_within(limit)` | List the pairs of codes that are easiest to confuse. `distance(a, b)` measures any two texts. |
+| `set.misfits(rules)` | Lists the `id` of each code that misses the rules' length, symbols, runs or quotas, with the `reason` that `add` would give. Distance plays no part. |
+
+## Reading a code
+| A reading | Means |
+|-|-|
+| `found(match)` | One code is closest, and it's undamaged or within the radius. |
+| `beyond_radius(match)` | One code is closest, but it has too much damage to be sure of. |
+| `ambiguous(ids, slips)` | These codes are equally close. A code that was issued twice is kept twice, at a distance of 0, so it's never found. |
+| `no_codes` | The set is empty. |
+
+A match has the `id`, the `code`, the `repairs` and `remainder_start`. Its positions are byte offsets in the sequence as you gave it.
+
+### How far to trust it
+Damage beyond the radius can look like another code, which is then found. So can a sequence that has no code at all, and no reader could tell. Swapping two neighbors counts as up to two slips, so at a distance of 3 it can read as another code. **For codes that people say or type, ask for a distance of at least 4.**
+
+The radius comes from the set's codes alone, and not from the distance that you asked for. So check `radius()` if you began with issued codes, since one close pair of those lowers it for the whole set. A small set may instead accept more damage than you planned for, and more noise. If you want less, look at the number of `repairs`.
+
+### Where the code ends
+The code can be certain when its end isn't. If ACGT is read as ACGxy, its T was either replaced or lost. `remainder_start` is the end that's nearest the code's length, and the earlier of two. `other_remainder_starts` lists only the ends that take as few repairs as that one, so the true end may be in neither. Some slips leave no trace at all, as when the T is lost and the remainder begins with a T.
+
+## Generating codes
+`extend` tries random codes first. It then goes through the possible words in the alphabet's order, refusing at once all those with a start that's ruled out.
+
+### When there aren't enough
+A shortfall has one of three causes.
+- `no_room` means that no code fits beside those that the set now has. `extend` needn't find the largest set there is, so a cleverer choice from the start might have fitted more.
+- `gave_up` means that the search had more candidates refused than `max_refusals`, and many more codes may fit. The default is 2 million. A limit of twice the number of words, counting those that runs and quotas forbid, is always enough to finish.
+- `wrong_case` means that one of the set's codes is in the wrong case for the alphabet (see "Choosing an alphabet").
+
+### Seeds
+Generated codes are no secret, since the same set, rules and seed give the same ones. So keep used codes in the set, or they're likely to be issued again.
+
+Another seed doesn't always pick other codes. If random codes fall short of the count, `extend` starts again in the alphabet's order, and keeps that list if it's longer. That list is the same for every seed, and easy to guess, and nothing in a `complete` says that you got it. For 1,100 codes of six digits at distance 3, the seeds 0 and 12345 both give a complete list that begins 000000, 000111 and 000222. Just short of that point, as with 1,000 codes, the list depends on the seed but ends with codes that were found in order. A longer code avoids all this, by leaving room for random ones: with seven digits, those seeds give different codes.
+
+## Choosing an alphabet
+An alphabet can't be empty, repeat a symbol, or have a space or a hyphen. Some emoji and accents are several symbols. So an alphabet with ❤️, or with a letter and a separate accent, gains an invisible symbol, and its codes can look too short.
+
+A letter is in the *wrong case* if the alphabet lacks it but has its other case. With ACGT, `Rules.new` refuses the run "ggc". While the set has the code "acgt", `add` refuses and `extend` adds nothing. Each says `wrong_case`, with the first such run or id. That only covers A to Z and a to z, so with the alphabet ÉÀ, "éé" is just a text of other symbols, and protects nothing. Making a set, reading, auditing and the distance always tell the cases apart.
 
 ## Codes in groups
-A *gap* is a plain space or a plain hyphen. **Gaps count for nothing, in a code or in a sequence.** The reader skips them, however many there are, before the code or inside it. They aren't slips, and they get no repairs.
+People write codes in groups, as in GE-476-245. A *gap* is a plain space or a plain hyphen, and gaps count for nothing, in a code or in a sequence. The reader skips them, however many there are, before the code or inside it. They aren't slips, and they get no repairs. A tab, an underscore or a longer dash is a slip.
 
 ```stet
 import my/labels { CodeSet }
@@ -52,20 +113,17 @@ GE476245 [], then ''
 GE476245 [replace 8 with 7 at 4], then ''
 CF-892-857 [], then ' box 2'
 ```
-Offsets are bytes in the sequence as you gave it. A symbol that's replaced or removed is at its own offset. An insertion, the remainder and each other end come straight after the last symbol before them that wasn't skipped, or at 0 if there's none. So a gap after the code belongs to the remainder, and doesn't mark the code's end: "GE-476-24 x" has an x in place of its 5.
-
-Only the plain space and the plain hyphen are skipped. A tab, an underscore or a longer dash is a slip.
+A symbol that's replaced or removed is at its own offset. An insertion, the remainder and each other end come straight after the last symbol before them that wasn't skipped, or at 0 if there's none. So a gap after the code belongs to the remainder, and doesn't mark the code's end: "GE-476-24 x" has an x in place of its 5.
 
 Codes may be issued in groups too, as CF-892-857 is above.
-- Reading, the distance, the radius, the audits of pairs and the distance that a new code keeps all take each code as it would be without its gaps. That includes its length.
-- A code is still listed and returned exactly as it was issued. No repair adds a gap.
-- Codes that differ only in gaps, such as AB-12 and AB12, are like a code that was issued twice. They're a pair at distance 0, and read as ambiguous.
-- `CodeSet.new` refuses a code of nothing but gaps with `EmptyCode`, as it does an empty one.
-- `Rules.new` refuses an alphabet that has a gap, before any other fault. It says `gap_in_alphabet`, with the first one. So new codes have no gaps, and you add those when you print.
+- Such a code is listed and returned exactly as it was issued, and no repair adds a gap.
+- Reading, the distance, the radius, the audits of pairs and the distance that a new code keeps all take it as it would be without its gaps. That includes its length.
+- Codes that differ only in gaps, such as AB-12 and AB12, are like a code that was issued twice.
+- New codes have no gaps, so you add those when you print. `Rules.new` refuses an alphabet that has one before any other fault, and says `gap_in_alphabet` with the first.
 - `add` and `misfits` check the length, symbols, runs and quotas on the text as it's written. At a length of 8, GE-476-238 is refused for its 10 symbols.
 
 ## Quotas
-A quota says how many of a code's symbols may come from a group, in the whole code or in a stretch of it.
+A *quota* says how many of a code's symbols may come from a group, in the whole code or in a stretch of it. Use quotas to balance a tag's bases, or to give a code a shape.
 
 ```stet
 import my/labels { CodeSet, Quota, Rules, Stretch }
@@ -96,92 +154,50 @@ fn main() {
 code 1: it misses quota 0, with a count of 2
 GE476245 CF892857 QP726839
 ```
-Both ends of a quota and of a stretch are included, and a stretch counts symbols from 0. Groups and stretches may overlap. Issued codes needn't meet the quotas.
+Both ends of a quota and of a stretch are included, and a stretch counts symbols from 0. Groups and stretches may overlap.
 
-`Rules.new` fails with `invalid_quota(place, fault)` for an empty group, a symbol from outside the alphabet, a stretch that's empty or not wholly inside the code, or a least that's negative, above the most or above the stretch's size. `add` fails with `missed_quota(place, count)`.
+`Rules.new` fails with `invalid_quota(place, fault)` for an empty group, a symbol from outside the alphabet, a stretch that's empty or not wholly inside the code, or a least that's negative, above the most or above the stretch's size. `add` fails with `missed_quota(place, count)`. A quota's place is its position in your list.
 
-**Quotas that no word can meet together are accepted,** and lead to a shortfall. The search in order looks at one quota at a time, so in a large space that may be `gave_up` and not `no_room`.
-
-## Calls
-A *symbol* is one Unicode code point. A *slip* is one symbol that's replaced, added or lost. The *distance* between two codes is the fewest slips that turn either into a start of the other, once their gaps are left out. Plain edit distance isn't enough, since the text after a code can stand in for what it lost. To correct n slips, ask for a distance of 2n + 1.
-
-| Call | What it does |
-|-|-|
-| `CodeSet.new(issued)` | Takes the codes that are in use, exactly as they are. It only refuses one that's empty, or nothing but gaps. |
-| `set.codes` | Lists the codes in the order of their issue. A code's id is its position. Save this list to keep the set. |
-| `Rules.new(alphabet, length, distance, forbidden, quotas)` | Says what new codes have to be like. The alphabet can't have a gap. `repeats(alphabet, 3)` lists the runs AAA, CCC and so on. |
-| `set.extend(rules, count, search)` | Adds `count` generated codes, or reports a shortfall and keeps those that it found. The optional `Search { seed, max_refusals }` picks other codes, unless random ones fall short (see below), or sets how long it tries. |
-| `set.add(rules, candidate)` | Adds a code of your own, or fails with the reason. |
-| `set.radius()` | Returns how many slips are always corrected. It's none if the set is empty, or if one code starts with another. |
-| `set.closest_pairs()`, `set.pairs_within(limit)` | Audit the set's pairs. `distance(a, b)` measures any two texts. |
-| `set.misfits(rules)` | Audits the set against rules. It lists the `id` of each code that misses their length, symbols, runs or quotas, with the `reason` that `add` would give. Distance plays no part. |
-| `set.read(sequence)` | Finds the code at the start of a sequence of any length, skipping spaces and hyphens. |
-
-| A reading | Means |
-|-|-|
-| `found(match)` | One code is closest, and it's undamaged or within the radius. |
-| `beyond_radius(match)` | One code is closest, but it has too much damage to be sure of. |
-| `ambiguous(ids, slips)` | These codes are equally close. |
-| `no_codes` | The set is empty. |
-
-A match has the `id`, the `code`, the `repairs` and `remainder_start`. Its positions are byte offsets in the sequence.
-
-- **The code can be certain when its end isn't.** If ACGT is read as ACGxy, its T was either replaced or lost. `remainder_start` is the end that's nearest the code's length, and the earlier of two. `other_remainder_starts` lists only the ends that take as few repairs as that one, so the true end may be in neither. Some slips leave no trace at all, as when the T is lost and the remainder begins with a T.
-- **Damage beyond the radius can look like another code,** which is then found. So can a sequence that has no code at all. No reader could tell.
-- **Swapping two neighbors counts as up to two slips,** so at a distance of 3 it can read as another code. For codes that people say or type, ask for at least 4.
-- **Check `radius()` if you began with issued codes.** One close pair of those lowers it for the whole set, whatever distance you ask for.
-- **The radius comes from the set's codes alone,** and not from the distance that you asked for. So a small set accepts more damage, and more noise. If you want less, look at the number of `repairs`.
-- **Some emoji and accents are several symbols.** An alphabet with ❤️, or with a letter and a separate accent, gains an invisible symbol, and its codes can look too short.
-- **The wrong case is refused.** A letter is in the wrong case if the alphabet lacks it but has its other case. With ACGT, `Rules.new` refuses the run "ggc". While the set has the code "acgt", `add` refuses and `extend` adds nothing. Each says `wrong_case`, with the first such run or id. **That only covers A to Z and a to z,** so with the alphabet ÉÀ, "éé" is just a text of other symbols, and protects nothing. Making a set, reading, auditing and the distance always tell the cases apart.
-- **`extend` needn't find the largest set there is.** It tries random codes, and then goes through the words in order, refusing at once all those with a start that's ruled out. A shortfall of `no_room` means that no code fits beside those that the set now has, though a cleverer choice from the start might have fitted more. `gave_up` means that the search reached `max_refusals`, and many more codes may fit. A limit of twice the number of words, counting those that runs and quotas forbid, is always enough to finish.
-- **Another seed doesn't always pick other codes.** If random codes fall short of the count, `extend` starts again in the alphabet's order, and keeps that list if it's longer. That list is the same for every seed, and easy to guess, and nothing in a `complete` says that you got it. For 1,100 codes of six digits at distance 3, the seeds 0 and 12345 both give a complete list that begins 000000, 000111 and 000222. **A longer code avoids it,** by leaving room for random ones: with seven digits, those seeds give different codes. Just short of that point, as with 1,000 of six digits, the list depends on the seed but ends with codes that were found in order.
-- **Generated codes are no secret,** since the same set, rules and seed give the same ones. So keep used codes in the set, or they're likely to be issued again.
+Quotas that no word can meet, together or beside the runs, are accepted and lead to a shortfall. The search in order looks at one quota at a time, so in a large space that may be `gave_up` and not `no_room`.
 
 ## What's proved
-These hold for every set, alphabet and sequence.
+The compiler proves these for every set, alphabet and sequence, taking the claims of std and `random` as given. proved.stet states the main promises exactly, and the rest are claims on the calls themselves.
 
-**Reading**
-- A code with no more slips than the radius is read as that code, whatever follows it, and however it was grouped when it was issued or typed (proved.stet).
-- If a set's codes were all added under the same rules, with a distance of 2n, a code with n slips is never read as another one, however it's grouped. It may be ambiguous or beyond the radius.
-- Every gap is skipped, in the codes and in the sequence, and nothing else is. The rules below count slips and lengths in the symbols that are left.
-- A read names one code only if all the others are farther, and otherwise lists exactly those that tie. It says `found` exactly when there are no repairs or they're within the radius.
-- Apart from gaps, making the repairs turns the sequence, up to `remainder_start`, into the code. No code could be reached with fewer.
-- The repairs go from left to right. Each symbol that one replaces or removes is at its offset, and isn't a gap. Each insertion and each end is at 0, or straight after a symbol that isn't a gap.
-- `remainder_start` and `other_remainder_starts` are all the ends that take so few repairs, each once, and none is inside a symbol. The one that's given is the nearest to the code's length in symbols, and the earlier of two.
+### Reading
+- A code with no more slips than the radius is read as that code, whatever follows it, and however it was grouped when it was issued or typed.
+- If you added all of a set's codes under the same rules, a distance of 2n + 1 gives a radius of at least n. At a distance of 2n, a code with n slips may be ambiguous or beyond the radius, but it's never read as another.
+- The reader never guesses. It names a code only if all the others are farther, and otherwise lists exactly those that tie. That code is `found` exactly when it's undamaged or within the radius.
+- Making the repairs, from left to right, turns the sequence up to its remainder into the code, apart from gaps. No code could be reached with fewer.
+- Gaps are skipped, and nothing else is. Every offset is where "Codes in groups" says, and never inside a symbol.
+- You're given each end that takes so few repairs, once, and `remainder_start` is chosen as "Where the code ends" says.
 
-**Building**
-- Issued codes are never changed, dropped or moved. Making a set fails exactly if one is empty or nothing but gaps.
-- `Rules.new` accepts exactly an alphabet that isn't empty and has no gap and no symbol twice, a distance from 1 to the length, a length of at most 2^56, runs that aren't empty or in the wrong case, and quotas with none of the four faults. If the alphabet has a gap, it names the first, whatever else is wrong. It says `wrong_case` only if nothing but a quota is also wrong, and names the first such run. It says `invalid_quota` only if nothing else is wrong, and names the first such quota and its first fault.
-- Every new code has the right length and symbols, has no forbidden run, meets every quota, and keeps the distance from every code before it. `add` accepts exactly such codes, unless the set has one in the wrong case. A refusal changes nothing, and its reason is true. A quota is only named if the length, symbols and runs are right, and it's the first that's missed, with its true count.
-- If a quota asks for the whole of a stretch that you gave, each position there has a symbol of its group. If it allows none, none has.
-- No code is added beside one that's in the wrong case. `add` names the first of those unless the candidate is misspelled or misses a quota, and so does `extend` unless the count is 0. So if the alphabet has no letter in both cases, `add` never accepts an earlier code in another case of A to Z.
-- `extend` says `complete` only if it added as many codes as you asked for, and otherwise says how many are missing.
-- After `no_room`, no text at all could be added to the set under those rules, quotas included.
-- `extend` only says `gave_up` if there are more words of that length than half of `max_refusals`, which by default is more than a million. Even then, none of the first `max_refusals / 2` words, in the alphabet's order, could still be added. It never says so beside a code that's shorter than the distance, less its gaps.
+### Building
+- Issued codes are never changed, dropped or moved, and only an empty one, or one of nothing but gaps, is refused.
+- Every new code meets all your rules, and keeps the distance from every code before it. So a shape such as two letters and six digits holds in each position.
+- No code is added beside one that's in the wrong case. So unless the alphabet has a letter in both cases, `add` never accepts an earlier code in another case of A to Z.
+- `add` accepts every other candidate that meets the rules and keeps the distance. A refusal changes nothing, and its reason is true. It's the first that applies of the length, the symbols, the runs, the quotas in your order, the wrong case and the distance.
+- `extend` says `complete` only if it added as many codes as you asked for. Otherwise it says how many are missing, and the cause is true. The wrong case comes before any other cause, and after `no_room`, no text at all could be added under those rules.
+- `extend` doesn't give up without looking. By default, it never does so if there are a million words of that length or fewer. In general it takes more words than half of `max_refusals`, and none of the first that many, in the alphabet's order, could still be added. Nor does it give up beside a code that's shorter than the distance, less its gaps.
+- `Rules.new` refuses only the faults that this page gives, an empty run, a distance that isn't from 1 to the length, and a length above 2^56, and it always refuses those. It names a gap before any other fault, and then last of all a run in the wrong case and a faulty quota, in that order. Each time it's the first one, and for a quota its first fault.
 
-**Measuring**
-- The distance is exactly the fewest slips that turn either text into a start of the other, once their gaps are left out.
-- The radius is the most slips that are less than half the distance of the closest pair. A set whose codes were all added under the same rules, with a distance of 2n + 1, has a radius of at least n.
-- `misfits` lists exactly the codes that miss the rules' length, symbols, runs or quotas, each once and in order of id. Each reason is true, and is the first of those four that the code misses. It never lists a code that was added under the same rules.
-- An audit of pairs lists all the closest pairs, or all within the limit, and no others, with their true distances. Each comes once, closest first and then in order of the ids.
+### Auditing
+- The distance and the radius are exact. The radius is the most slips that are less than half the distance of the closest pair.
+- An audit of pairs lists all that you asked for and no others, with their true distances. Each comes once, closest first and then in order of the ids.
+- `misfits` lists exactly the codes that miss the rules, each once and in order of id, with a true reason of the first kind that applies. It never lists a code that was added under the same rules.
 
-**No call panics or runs forever.** That doesn't limit its time or memory, and a huge length or count can exhaust either. A count or a limit is a `Size`, so passing a negative one panics in your own code. Some indexes are still checked at run time, though those checks are proved to pass.
-
-The proofs take the claims of std and `random` as given.
+### Crashes
+No call panics or runs forever. That doesn't limit its time or memory, and a huge length or count can exhaust either. A count or a limit is a `Size`, so passing a negative one panics in your own code. Some indexes are still checked at run time, though those checks are proved to pass.
 
 ## What's only tested
-Most of these are compared with the plain model in tests/model.tests.
-- How many codes `extend` fits. In small spaces it's tested to find at least as many as packing in the alphabet's order does, and never fewer when it's asked for more. With a low `max_refusals`, it's tested to get as far as a search that spends one refusal on each start that's ruled out. In a large space, the proofs only cover the first words, and finding codes past those is tested in test/default_search.stet, in test/quotas.stet and at the sizes below.
-- That random codes vary with the seed and from one call to the next, and use the alphabet evenly. That the example of six digits ignores the seed, and that seven digits don't. And that a set which is saved and loaded goes on to generate the same ones.
-- That random codes can be found under tight quotas, and spread over what those allow without bunching a group at one end, with forbidden runs or without. They aren't exactly even.
-- That thousands of forbidden words at most double a search's time (test/runs.stet), and that gaps in the issued codes don't slow reading (test/gaps_in_codes.stet). slow/ has both at full size, and is only run by hand.
-- That `misfits` names the same symbol or run as `add` does, when a code has several that are wrong.
-- The runs that `repeats` lists.
-- Which of its other reasons `Rules.new` gives for a refusal, the id in an `EmptyCode`, and the wording of every message.
-- Which list of repairs is given when several are as short. Only a few examples fix that. It's tested to be the same list with gaps as without them, apart from the offsets.
-- That this page's examples build in a project that imports the package, and print what's shown (test/readme.sh).
+- How many codes `extend` fits is only tested. In small spaces it finds at least as many as packing in the alphabet's order does, and never fewer when it's asked for more. With a low `max_refusals`, it gets as far as a search that spends one refusal on each start that's ruled out. In a large space the proofs only cover the first words, and the scripts in test/ check that it finds codes past those.
+- Tests show that random codes vary with the seed and from one call to the next, and use the alphabet evenly. They also fix the codes that some seeds give, and check that a set which is saved and loaded goes on to generate the same ones.
+- Tests show that random codes can be found under tight quotas, and spread over what those allow without bunching a group at one end, with forbidden runs or without. They aren't exactly even.
+- Nothing about speed is proved. Scripts check that thousands of forbidden words at most double a search's time, and that gaps in the issued codes don't slow reading.
+- When several lists of repairs are as short, only a few examples fix which one is given. It's tested to be the same list with gaps as without them, apart from the offsets.
+- Some details of refusals are only tested: which of its other reasons `Rules.new` gives, the id in an `EmptyCode`, that `misfits` names the same symbol or run as `add` when several are wrong, and the wording of every message. So are the runs that `repeats` lists.
+- This page's programs are built in a project that imports the package, and have to print what's shown. Its example of seeds is run too.
 
-What's proved is compared with that model too, in case a claim is wrong. Those tests include sets with a radius of 2 to 5, and symbols of one to four bytes.
+Many tests compare the package with a slow, plain model in tests/model.tests. They cover what's proved too, in case a claim is wrong, and include sets with a radius of 2 to 5, and symbols of one to four bytes.
 
 ## Speed
 Sets are made for tens of thousands of codes. test/full_size.stet gave these times on one core.
@@ -202,3 +218,12 @@ Forbidden runs are looked up, and not tried one by one, so a list of a few thous
 Comparing two codes takes time and memory in proportion to the square of their length, and a step of `extend`'s search in order can take the cube: 2 s for codes of 1,000 at distance 600. The table's reads are within the radius. A sequence that's near no code takes longer, up to the cube of the length: about 1 ms for the third set, and up to 10 ms for the second and fourth.
 
 Skipping adds nothing that can be measured to a read of a sequence with no gaps. The gaps that a read passes are scanned again for each slip, so a code with 7 slips among 30 million gaps takes 0.2 s. Gaps in the issued codes cost a read nothing.
+
+## Where things are
+- labels.stet is what you import. extension.stet, reading.stet and audit.stet are its other parts.
+- core/ has the private modules that do the work, some with their own tests beside them.
+- proved.stet states the main promises. proofs/ and core/proofs/ have the lemmas that claims need, and `stet prove` checks them all.
+- tests/ has the ordinary tests of the package's calls, with their model and helpers. `stet test` runs them in seconds.
+- test/ has scripts, which are built programs that check realistic sizes, timings and this page's examples. `stet test --scripts` runs them too, in a minute or two.
+- slow/ has two of those timings at full size. They take minutes, so they're only run by hand: `stet build slow/old_code.stet -o tmp/old_code && tmp/old_code`, and the same for slow/word_lists.stet.
+- SPEC.md is the owner's brief, and NOTES.md has the rules that any change has to keep.
