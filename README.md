@@ -79,6 +79,8 @@ A shortfall has one of three causes.
 - `gave_up` means that the search had more candidates refused than `max_refusals`, and many more codes may fit. The default is 2 million. A limit of twice the number of words, counting those that runs and quotas forbid, is always enough to finish.
 - `wrong_case` means that one of the set's codes is in the wrong case for the alphabet (see "Choosing an alphabet").
 
+If room is tight, ask for all your codes in one call. Ordering in batches can lose room for good, since the first batches are random, and can't be packed more closely once they're issued. With ACGT, length 8, distance 3 and no symbol three times in a row, three calls for 96 give 226 codes and `no_room`, while one call for 288 gives 279.
+
 ### Seeds
 Generated codes are no secret, since the same set, rules and seed give the same ones. So keep used codes in the set, or they're likely to be issued again.
 
@@ -195,7 +197,7 @@ No call panics or runs forever. That doesn't limit its time or memory, and a hug
 - Nothing about speed is proved. Scripts check that thousands of forbidden words at most double a search's time, and that gaps in the issued codes don't slow reading.
 - When several lists of repairs are as short, only a few examples fix which one is given. It's tested to be the same list with gaps as without them, apart from the offsets.
 - Some details of refusals are only tested: which of its other reasons `Rules.new` gives, the id in an `EmptyCode`, that `misfits` names the same symbol or run as `add` when several are wrong, and the wording of every message. So are the runs that `repeats` lists.
-- This page's programs are built in a project that imports the package, and have to print what's shown. Its example of seeds is run too.
+- This page's programs are built in a project that imports the package, and have to print what's shown. Its examples of batches and seeds are run too.
 
 Many tests compare the package with a slow, plain model in tests/model.tests. They cover what's proved too, in case a claim is wrong, and include sets with a radius of 2 to 5, and symbols of one to four bytes.
 
@@ -217,7 +219,9 @@ Forbidden runs are looked up, and not tried one by one, so a list of a few thous
 
 Comparing two codes takes time and memory in proportion to the square of their length, and a step of `extend`'s search in order can take the cube: 2 s for codes of 1,000 at distance 600. The table's reads are within the radius. A sequence that's near no code takes longer, up to the cube of the length: about 1 ms for the third set, and up to 10 ms for the second and fourth.
 
-Skipping adds nothing that can be measured to a read of a sequence with no gaps. The gaps that a read passes are scanned again for each slip, so a code with 7 slips among 30 million gaps takes 0.2 s. Gaps in the issued codes cost a read nothing.
+One very long issued code slows the reading of damaged ones, since a read looks as far into the sequence as the longest code could reach. Among 2,000 pickup codes, a stray line of 1,000 symbols takes a damaged read with a long remainder from 0.02 ms to 1 ms.
+
+Skipping gaps adds nothing that can be measured to a read of a sequence that has none. The gaps that a read passes are scanned again for each slip, so a code with 7 slips among 30 million gaps takes 0.2 s. Gaps in the issued codes cost a read nothing.
 
 ## Where things are
 - labels.stet is what you import. extension.stet, reading.stet and audit.stet are its other parts.

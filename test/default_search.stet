@@ -7,6 +7,7 @@ fn main() {
   digits_at_their_full_distance()
   bases_at_their_full_distance()
   tags_that_correct_two_slips()
+  batches_lose_room()
   only_crowded_codes_ignore_the_seed()
 }
 
@@ -37,7 +38,22 @@ fn tags_that_correct_two_slips() {
   if not (set.radius() is some(radius) and radius >= 2) { panic("the radius is below 2") }
 }
 
-// This is README.md's example.
+// This is README.md's example of batches.
+fn batches_lose_room() {
+  rules = Rules.new("ACGT", length: 8, distance: 3, labels.repeats("ACGT", 3))
+  var batched = CodeSet.new(), whole = CodeSet.new()
+  for _ in 0..2 { _ = batched.extend(rules, 96) }
+  if batched.extend(rules, 96) is not :shortfall(_, _, :no_room) or batched.codes.size != 226 {
+    panic("three batches should leave no room at 226 codes, but got {batched.codes.size}")
+  }
+
+  _ = whole.extend(rules, 288)
+  if whole.codes.size != 279 {
+    panic("one call should give 279, but got {whole.codes.size}")
+  }
+}
+
+// This is README.md's example of seeds.
 fn only_crowded_codes_ignore_the_seed() {
   crowded = numbers(length: 6, seed: 0)
   if crowded[..3].join(" ") != "000000 000111 000222" { panic("the list begins {crowded[..3]}") }
