@@ -71,7 +71,7 @@ The radius comes from the set's codes alone, and not from the distance that you 
 The code can be certain when its end isn't. If ACGT is read as ACGxy, its T was either replaced or lost. `remainder_start` is the end that's nearest the code's length, and the earlier of two. `other_remainder_starts` lists only the ends that take as few repairs as that one, so the true end may be in neither. Some slips leave no trace at all, as when the T is lost and the remainder begins with a T.
 
 ## Generating codes
-`extend` tries random codes first. It then goes through the possible words in the alphabet's order, refusing at once all those with a start that's ruled out.
+`extend` tries random codes first. It then goes through the possible words in the alphabet's order, where all those with a start that's ruled out cost one refusal.
 
 ### When there aren't enough
 A shortfall has one of three causes.
@@ -158,7 +158,7 @@ GE476245 CF892857 QP726839
 ```
 Both ends of a quota and of a stretch are included, and a stretch counts symbols from 0. Groups and stretches may overlap.
 
-`Rules.new` fails with `invalid_quota(place, fault)` for an empty group, a symbol from outside the alphabet, a stretch that's empty or not wholly inside the code, or a least that's negative, above the most or above the stretch's size. `add` fails with `missed_quota(place, count)`. A quota's place is its position in your list.
+`Rules.new` fails with `invalid_quota(place, fault)` for an empty group, a symbol from outside the alphabet, a stretch that's empty or not wholly inside the code, or a least that's negative, above the most or above the stretch's size. If a quota has several of those faults, the first is given. `add` fails with `missed_quota(place, count)`. A quota's place is its position in your list.
 
 Quotas that no word can meet, together or beside the runs, are accepted and lead to a shortfall. The search in order looks at one quota at a time, so in a large space that may be `gave_up` and not `no_room`.
 
