@@ -138,7 +138,6 @@ fn CodeSet.add_at_random(edit self, rules: Rules, goal: Int, search: Search) -> 
   var rng = random.stream(search.seed, @codes.size)
   var allowance = Allowance.new(rules, search.max_refusals), refusals: Size = 0
   while @codes.size < goal and allowance.left > 0 {
-    invariant @codes.size <= goal and is_worth_a_search(rules, @codes)
     invariant refusals + allowance.left <= min(word_count(rules), search.max_refusals / 2 + 1)
     decreases goal - @codes.size + allowance.left
 

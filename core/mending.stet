@@ -131,6 +131,7 @@ fn Draft.pick_again(edit self, at: Size, choices: [Char], edit rng: random.Rng) 
   prove every tally in @tallies {
     tally.count + tally.share(at, @word[at]) == quotas.counted(tally.quota, @word)
   } by {
+    // Only this position has changed, so only its share of the count has.
     quotas.one_change(tally.quota, before, at, @word[at])
   }
 

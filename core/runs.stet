@@ -52,7 +52,6 @@ fn Runs.add(edit self, run: [Char]) {
 
   var node: Size = 0
   for at, symbol in reverse run {
-    invariant is_tree(@steps, @places.size) and node < @places.size
     invariant node_of(@steps, run[at..]) == node and has_all(@steps, old @steps)
 
     spec before = @steps
@@ -72,7 +71,6 @@ pub fn Runs.first_ending(self, word: [Char]) -> Size? {
   claim every place in 0..(result else @words.size) { not is_ending(@words[place], word) }
 
   var node: Size = 0, first = @places[0]
-  proof a_node_has_one_run(self, [])
   for at, symbol in reverse word {
     invariant node_of(@steps, word[at..]) == node and node < @places.size
 

@@ -25,6 +25,7 @@ proof fn a_finished_start_hides_no_code(
       word == candidate or any code in codes { separation(code, symbols(word)) < rules.distance }
     }
   } by {
+    // A word whose place is in the start's range begins with that start.
     order.a_code_has_a_place(rules, word)
     order.a_place_fixes_the_start(rules, start, order.picks_of(rules, word))
     texts.text_is_its_symbols(word)
