@@ -176,11 +176,12 @@ The compiler proves these for every set, alphabet and sequence, taking the claim
 ### Building
 - Issued codes are never changed, dropped or moved, and only an empty one, or one of nothing but gaps, is refused.
 - Every new code meets all your rules, and keeps the distance from every code before it. So a shape such as two letters and six digits holds in each position.
-- No code is added beside one that's in the wrong case. So unless the alphabet has a letter in both cases, `add` never accepts an earlier code in another case of A to Z.
+- No code is added beside one that's in the wrong case, and a `wrong_case` names the first of those. So unless the alphabet has a letter in both cases, `add` never accepts an earlier code in another case of A to Z.
 - `add` accepts every other candidate that meets the rules and keeps the distance. A refusal changes nothing, and its reason is true. It's the first that applies of the length, the symbols, the runs, the quotas in your order, the wrong case and the distance.
 - `extend` says `complete` only if it added as many codes as you asked for. Otherwise it says how many are missing, and the cause is true. The wrong case comes before any other cause, and after `no_room`, no text at all could be added under those rules.
-- `extend` doesn't give up without looking. By default, it never does so if there are a million words of that length or fewer. In general it takes more words than half of `max_refusals`, and none of the first that many, in the alphabet's order, could still be added. Nor does it give up beside a code that's shorter than the distance, less its gaps.
-- `Rules.new` refuses only the faults that this page gives, an empty run, a distance that isn't from 1 to the length, and a length above 2^56, and it always refuses those. It names a gap before any other fault, and then last of all a run in the wrong case and a faulty quota, in that order. Each time it's the first one, and for a quota its first fault.
+- `extend` doesn't give up without looking. By default, it never does so if there are a million words of that length or fewer. In general, it only gives up if there are more than `max_refusals / 2` words, and none of the first that many, in the alphabet's order, could still be added. Nor does it give up beside a code that's shorter than the distance, less its gaps.
+- `Rules.new` refuses exactly the faulty alphabets, runs and quotas that this page describes, an empty run, a distance that isn't from 1 to the length, and a length above 2^56.
+- If rules have several faults, a gap in the alphabet is named first, a faulty quota last, and a run in the wrong case just before that. It's always the first such gap, run or quota, and a quota's first fault.
 
 ### Auditing
 - The distance and the radius are exact. The radius is the most slips that are less than half the distance of the closest pair.
